@@ -1,0 +1,36 @@
+// The state that's saved, which is a queue for each buoy. Nothing here waits.
+import bytes { Bytes }
+import server/state_machine
+import ./buoy_queue { Queue, Refusal }
+import ./command { CommandId, Setting, Value }
+
+pub type Fleet { queues: Map<Text, Queue> = Map() }
+
+// A snapshot is written a buoy at a time, so it needs little memory.
+pub Fleet is state_machine.InRows {
+  Row = (Text, Queue)
+
+  fn each_row(self, save: fn(take (Text, Queue))) {
+    for buoy, queue in @queues { save((buoy, queue)) }
+  }
+
+  fn restore(edit self, row: (Text, Queue)) { @queues[row.0] = row.1 }
+}
+
+// A change is written to the log, and applied again after a restart.
+pub data Change { buoy: Text, action: Action }
+pub Change is Bytes
+
+pub type Action = add(setting: Setting, value: Value)
+pub type Outcome = added(CommandId)
+
+pub fn new() -> Fleet { Fleet {} }
+
+pub fn Fleet.queue_of(self, buoy: Text) -> Queue { @queues.get(buoy) else Queue.new() }
+
+pub fn Fleet.apply(edit self, change: Change) -> Outcome fails Refusal {
+  edit queue = @queues.get_or_insert(change.buoy, Queue.new())
+  match change.action {
+    :add(setting, value) => :added(queue.add(setting, value))
+  }
+}

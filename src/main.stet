@@ -1,0 +1,36 @@
+// Keeps a queue of commands for each buoy. README.md describes the protocols.
+import cli
+import net
+import system
+import tasks
+import server/listener
+import server/state_machine
+import ./operators
+import ./queues { Engine }
+
+data Options is cli.Cli {
+  operators: net.Address,  // where operators connect
+  data: cli.File,          // the folder that holds the queues
+}
+
+// The exit code is 2 for a bad option, 3 if the data is in use, 4 if it's damaged, and 1 for any
+// other failure.
+fn main() {
+  system.private_file_modes()  // so that this machine's other users can't read what it saves
+  options = cli.read<Options>("buoy-queue")
+  with Engine = state_machine.new() {
+    queues.run(options.data.path(), () => serve_operators(options.operators))
+  }
+}
+
+fn serve_operators(address: net.Address) {
+  has_listened = listener.serve(
+    address.host,
+    address.port,
+    operators.options,
+    port => Console.line("listening for operators on {address.line_with_port(port)}"),
+    connection => operators.handle_connection(edit connection),
+    operators.send_goodbye,
+  )
+  if not has_listened { tasks.quit(1) }
+}

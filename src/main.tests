@@ -1,0 +1,86 @@
+// These tests run the real main on a simulated network, disk and clock.
+import tasks
+import server/scenarios {
+  checkpoint, close, power_loss, send_sigterm, set_disk_fault, start, wait, write_bytes,
+}
+
+with scenarios
+
+fn with_server(scenario: fn()) {
+  scenarios.run(main, settings: ["--operators", "127.0.0.1:8090", "--data", "data"], scenario)
+}
+
+// Sends one request on a new connection. Returns the reply, which is empty if there wasn't one.
+fn ask(request: Str, operator: Str = "ann") -> Text {
+  reply = write_bytes(operator, "{request}\n", 20s)
+  close(operator)
+  reply.bytes().utf8_lossy().trim_end()
+}
+
+test "each buoy's ids count from 1, and carry on after a power cut or a shutdown" {
+  with_server(() => {
+    expect ask("queue argo depth 500") == "ok 1"
+    expect ask("queue argo depth 900") == "ok 2"
+    expect ask("queue nemo depth 100") == "ok 1"
+
+    power_loss()
+    start([])
+    expect ask("queue argo rate 10") == "ok 3"
+
+    since = checkpoint()
+    send_sigterm()
+    expect since.exit_codes() == [0]
+    start([])
+    expect ask("queue argo rate 20") == "ok 4"
+  })
+}
+
+test "a bad line closes the connection, and the lines after it aren't run" {
+  with_server(() => {
+    bad_lines: List<Text> = [
+      "",
+      "dive argo",
+      "queue argo",
+      "queue argo Depth 500",
+      "queue argo  500",
+      "queue argo depth 5\r00",
+      "queue argo {"s".repeat(65)} 1",
+      "queue argo mission {"m".repeat(4097)}",
+      "q".repeat(9000),
+    ]
+
+    for line in bad_lines {
+      expect ask("{line}\nqueue argo rate 10") == "error bad_request"
+    }
+
+    expect ask("queue argo {"s".repeat(64)} {"m".repeat(4096)}") == "ok 1"
+  })
+}
+
+test "a line that's cut short queues nothing" {
+  with_server(() => {
+    _ = write_bytes("ann", "queue argo depth 5", 1s)
+    close("ann")
+    expect ask("queue argo depth 500") == "ok 1"
+  })
+}
+
+test "a command that can't be saved isn't queued" {
+  with_server(() => {
+    set_disk_fault(:full)
+    expect ask("queue argo depth 500") == "error try_later"
+    set_disk_fault(:ok)
+    wait(10s)
+    expect ask("queue argo depth 900") == "ok 1"
+  })
+}
+
+test "operators who queue at once each get a different id" {
+  with_server(() => {
+    replies = simulate(only: [], () => {
+      tasks.map(["ann", "bob", "cy"], operator => ask("queue argo depth 500", operator))
+    })
+
+    expect replies.sorted() == ["ok 1", "ok 2", "ok 3"]
+  })
+}
