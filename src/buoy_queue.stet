@@ -4,11 +4,24 @@ import ./command { Command, CommandId, Setting, Value }
 
 pub const max_pending = 1000
 
-pub type Refusal = too_many_settings | out_of_ids
+pub type Refusal =
+  | too_many_settings
+  | out_of_ids
+  | unknown_id  // The buoy reported an id that's higher than any that it was sent.
 
-pub type Queue { pub readonly pending: List<Command> = [], pub readonly last_queued: CommandId = 0 }
+pub type Queue {
+  pub readonly pending: List<Command> = [],
+  pub readonly last_queued: CommandId = 0,
+  pub readonly last_sent: CommandId = 0,
+  pub readonly last_acknowledged: CommandId = 0,
+}
   claim @pending.size <= max_pending
-  claim every waiting in @pending { 0 < waiting.id <= @last_queued }
+  claim @last_acknowledged <= @last_sent <= @last_queued
+
+  // Nothing that's pending has been acknowledged, or overtaken by a later command.
+  claim every waiting in @pending {
+    @last_acknowledged < waiting.id and @last_sent <= waiting.id <= @last_queued
+  }
 
   // The oldest command comes first, and no two are for the same setting.
   // allow(slow-guard): a queue is only read from our own snapshots, and has a limited size.
@@ -17,6 +30,18 @@ pub type Queue { pub readonly pending: List<Command> = [], pub readonly last_que
       @pending[earlier].id < @pending[later].id
         and @pending[earlier].setting != @pending[later].setting
     }
+  }
+
+  // An acknowledgement is never forgotten, and an id is never used again.
+  claim every method {
+    @last_acknowledged >= old @last_acknowledged
+      and @last_sent >= old @last_sent
+      and @last_queued >= old @last_queued
+  }
+
+  // A command that has left the queue never comes back, and one that stays never changes.
+  claim every method {
+    every waiting in @pending { (old @pending).has(waiting) or waiting.id > old @last_queued }
   }
 
 pub Queue is Bytes
@@ -47,4 +72,32 @@ pub fn Queue.add(edit self, setting: Setting, value: Value) -> CommandId fails R
   @pending.push(Command { id, setting, value })
   @last_queued = id
   id
+}
+
+// Takes a buoy's word for the last id that it applied, and returns the command to send it next.
+// That command stays in the queue, since the link may drop before it arrives.
+pub fn Queue.pull(edit self, applied: CommandId) -> Command? fails Refusal {
+  claim succeeds == (applied <= old @last_sent)
+  claim if fails { self == old self }
+  claim if succeeds { @last_acknowledged == max(old @last_acknowledged, applied) }
+  claim if succeeds { result == @pending.first() }
+  claim if succeeds and result is some(next) { @last_sent == next.id }
+
+  // What's sent has never been acknowledged, and isn't older than anything that was sent before.
+  claim if succeeds and result is some(next) {
+    next.id > applied and next.id > old @last_acknowledged and next.id >= old @last_sent
+  }
+
+  // Whatever id a buoy reports, it can only remove the very command that has that id.
+  claim if succeeds {
+    every waiting in old @pending { @pending.has(waiting) == (waiting.id != applied) }
+  }
+
+  if applied > @last_sent { fail Refusal.unknown_id }
+  @last_acknowledged = max(@last_acknowledged, applied)
+  if @pending.first()?.id == applied { _ = @pending.remove(0) }
+
+  next = try @pending.first()
+  @last_sent = next.id
+  next
 }
