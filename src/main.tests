@@ -84,3 +84,35 @@ test "operators who queue at once each get a different id" {
     expect replies.sorted() == ["ok 1", "ok 2", "ok 3"]
   })
 }
+
+test "a listing shows what's pending, without what was superseded" {
+  with_server(() => {
+    expect ask("list argo") == "ok 0 pending, last acknowledged 0"
+    expect ask("queue argo depth 500") == "ok 1"
+    expect ask("queue argo mission  Øresund survey") == "ok 2"
+    expect ask("queue argo reboot") == "ok 3"
+    expect ask("queue argo depth 900") == "ok 4"
+    expect ask("list argo").lines() == [
+      "ok 3 pending, last acknowledged 0",
+      "2 waiting mission  Øresund survey",
+      "3 waiting reboot ",
+      "4 waiting depth 900",
+    ]
+    expect ask("list nemo") == "ok 0 pending, last acknowledged 0"
+  })
+}
+
+// This runs many times, each with a crash, a power cut or a bad disk at a different point.
+test "whatever fails, a replacement is saved whole or not at all, and a confirmed one is kept" {
+  with_server(() => {
+    expect ask("queue argo depth 500") == "ok 1"
+    reply = simulate(() => ask("queue argo depth 900"))
+
+    pending = ask("list argo").lines()[1..].join("\n")
+    if pending == "2 waiting depth 900" {
+      expect reply != "error try_later"
+    } else {
+      expect pending == "1 waiting depth 500" and reply != "ok 2"
+    }
+  })
+}

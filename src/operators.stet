@@ -3,7 +3,7 @@ import error
 import net
 import tasks
 import server/listener
-import ./buoy_queue { Refusal }
+import ./buoy_queue { Queue, Refusal }
 import ./command { Setting, Value }
 import ./queues
 
@@ -15,7 +15,7 @@ pub const options: listener.Options = listener.Options {
   shutdown_timeout: 4s,
 }
 
-type Request = queue(buoy: Text, setting: Setting, value: Value)
+type Request = queue(buoy: Text, setting: Setting, value: Value) | list(buoy: Text)
 
 fn parse_request(line: [u8]) -> Request? {
   text = try line.utf8()
@@ -26,6 +26,7 @@ fn parse_request(line: [u8]) -> Request? {
     ["queue", buoy, setting, ..] => {
       :queue(buoy, try Setting.of(setting), try Value.of(words[3..].join(" ")))
     }
+    ["list", buoy] => :list(buoy)
     else => none
   }
 }
@@ -56,7 +57,18 @@ fn reply_to(request: Request) -> Text {
 fn carry_out(request: Request) -> Text {
   match request {
     :queue(buoy, setting, value) => "ok {queues.add(buoy, setting, value)}\n"
+    :list(buoy) => listing(queues.queue_of(buoy))
   }
+}
+
+fn listing(queue: Queue) -> Text {
+  var lines = "ok {queue.pending.size} pending, last acknowledged {queue.last_acknowledged}\n"
+  for waiting in queue.pending {
+    status = if waiting.id == queue.last_sent { "sent" } else { "waiting" }
+    lines.add("{waiting.id} {status} {waiting.setting} {waiting.value}\n")
+  }
+
+  lines
 }
 
 // The listener calls this whenever a connection ends, unless handle_connection returned normally.

@@ -23,3 +23,5 @@ pub fn add(buoy: Str, setting: Setting, value: Value) -> CommandId {
   :added(id) = state_machine.execute(Engine, Change { buoy, action: :add(setting, value) })
   id
 }
+
+pub fn queue_of(buoy: Str) -> Queue { state_machine.look_up(Engine, buoy) }
