@@ -5,31 +5,35 @@ import system
 import tasks
 import server/listener
 import server/state_machine
+import ./access { Access }
 import ./operators
 import ./queues { Engine }
 
 data Options is cli.Cli {
-  operators: net.Address,  // where operators connect
-  data: cli.File,          // the folder that holds the queues
+  operators: net.Address,     // where operators connect
+  operator_tokens: cli.File,  // the operators' names and tokens
+  buoy_tokens: cli.File,      // the buoys' names and tokens
+  data: cli.File,             // the folder that holds the queues
 }
 
 // The exit code is 2 for a bad option, 3 if the data is in use, 4 if it's damaged, and 1 for any
 // other failure.
-fn main() {
+pub fn main() {
   system.private_file_modes()  // so that this machine's other users can't read what it saves
   options = cli.read<Options>("buoy-queue")
+  tokens = access.load(options.buoy_tokens.path(), options.operator_tokens.path())
   with Engine = state_machine.new() {
-    queues.run(options.data.path(), () => serve_operators(options.operators))
+    queues.run(options.data.path(), () => serve_operators(options.operators, tokens))
   }
 }
 
-fn serve_operators(address: net.Address) {
+fn serve_operators(address: net.Address, tokens: Access) {
   has_listened = listener.serve(
     address.host,
     address.port,
     operators.options,
     port => Console.line("listening for operators on {address.line_with_port(port)}"),
-    connection => operators.handle_connection(edit connection),
+    connection => operators.handle_connection(edit connection, tokens),
     operators.send_goodbye,
   )
   if not has_listened { tasks.quit(1) }

@@ -1,21 +1,11 @@
 // These tests run the real main on a simulated network, disk and clock.
 import tasks
 import server/scenarios {
-  checkpoint, close, power_loss, send_sigterm, set_disk_fault, start, wait, write_bytes,
+  checkpoint, close, power_loss, send_sigterm, set_disk_fault, start, wait, write_bytes, write_file,
 }
+import ./harness { ask, token_of, with_server }
 
 with scenarios
-
-fn with_server(scenario: fn()) {
-  scenarios.run(main, settings: ["--operators", "127.0.0.1:8090", "--data", "data"], scenario)
-}
-
-// Sends one request on a new connection. Returns the reply, which is empty if there wasn't one.
-fn ask(request: Str, operator: Str = "ann") -> Text {
-  reply = write_bytes(operator, "{request}\n", 20s)
-  close(operator)
-  reply.bytes().utf8_lossy().trim_end()
-}
 
 test "each buoy's ids count from 1, and carry on after a power cut or a shutdown" {
   with_server(() => {
@@ -59,7 +49,7 @@ test "a bad line closes the connection, and the lines after it aren't run" {
 
 test "a line that's cut short queues nothing" {
   with_server(() => {
-    _ = write_bytes("ann", "queue argo depth 5", 1s)
+    expect write_bytes("ann", "login {token_of("ann")}\nqueue argo depth 5", 1s).bytes() == "ok\n"
     close("ann")
     expect ask("queue argo depth 500") == "ok 1"
   })
@@ -114,5 +104,38 @@ test "whatever fails, a replacement is saved whole or not at all, and a confirme
     } else {
       expect pending == "1 waiting depth 500" and reply != "ok 2"
     }
+  })
+}
+
+test "only an operator's token can queue a command" {
+  with_server(() => {
+    for (first_line, answer) in [
+      ("queue argo depth 1", "error bad_request\n"),
+      ("login guess", "error bad_token\n"),
+      ("login argo-token-0123456789", "error bad_token\n"),
+    ] {
+      reply = write_bytes("stranger", "{first_line}\nqueue argo depth 500\n", 1s)
+      expect reply.bytes() == answer and reply.is_closed()
+      close("stranger")
+    }
+
+    expect ask("list argo") == "ok 0 pending, last acknowledged 0"
+  })
+}
+
+test "a buoy that has no token can't be given commands" {
+  with_server(() => {
+    expect ask("queue agro depth 500") == "error unknown_buoy"
+    expect ask("list agro") == "error unknown_buoy"
+  })
+}
+
+test "the server doesn't start if a buoy has an operator's token" {
+  with_server(() => {
+    send_sigterm()
+    write_file("buoys.txt", "argo 0 {token_of("ann")}\n")
+    since = checkpoint()
+    start([])
+    expect since.exit_codes() == [2]
   })
 }

@@ -3,6 +3,7 @@ import error
 import net
 import tasks
 import server/listener
+import ./access { Access }
 import ./buoy_queue { Queue, Refusal }
 import ./command { Setting, Value }
 import ./queues
@@ -11,39 +12,54 @@ const max_line_size = 8192
 
 pub const options: listener.Options = listener.Options {
   files_per_connection: 0,
-  idle_timeout: 10m,
   shutdown_timeout: 4s,
 }
 
-type Request = queue(buoy: Text, setting: Setting, value: Value) | list(buoy: Text)
+data Request { buoy: Text, verb: Verb }
+type Verb = queue(setting: Setting, value: Value) | list
 
 fn parse_request(line: [u8]) -> Request? {
   text = try line.utf8()
   if text.char_list().any(char => char.is_unsafe_to_print()) { return none }
 
   words = text.split(' ').list()
-  match words {
-    ["queue", buoy, setting, ..] => {
-      :queue(buoy, try Setting.of(setting), try Value.of(words[3..].join(" ")))
+  verb: Verb = match words {
+    ["queue", _, setting, ..] => {
+      :queue(try Setting.of(setting), try Value.of(words[3..].join(" ")))
     }
-    ["list", buoy] => :list(buoy)
-    else => none
+    ["list", _] => :list
+    else => return none
   }
+
+  Request { buoy: words[1], verb }
 }
 
-pub fn handle_connection(edit connection: listener.Connection) {
+pub fn handle_connection(edit connection: listener.Connection, tokens: Access) {
+  connection.mark_idle()
+  first_line = connection.read_line(max_line_size).utf8_lossy()
+  token = first_line.strip_prefix("login ") else return connection.send("error bad_request\n")
+  match tokens.check_operator(connection.socket, token) {
+    :valid(_) => connection.send("ok\n")
+    :invalid => return connection.send("error bad_token\n")
+    :try_later => return connection.send("error try_later\n")
+  }
+
+  connection.idle_timeout = 10m  // It may be a person at a keyboard.
   loop {
     connection.mark_idle()
 
     // A bad line closes the connection, since the client may be speaking some other protocol.
     request = parse_request(connection.read_line(max_line_size))
       else return connection.send("error bad_request\n")
-    connection.send(reply_to(request))
+    connection.send(reply_to(request, tokens))
     connection.flush()  // The next request may have to wait for the disk.
   }
 }
 
-fn reply_to(request: Request) -> Text {
+fn reply_to(request: Request, tokens: Access) -> Text {
+  // A command for a mistyped name would wait forever.
+  if not tokens.has_buoy(request.buoy) { return "error unknown_buoy\n" }
+
   carry_out(request) catch e {
     match e {
       Refusal(refusal) => "error {refusal.name}\n"
@@ -55,9 +71,9 @@ fn reply_to(request: Request) -> Text {
 }
 
 fn carry_out(request: Request) -> Text {
-  match request {
-    :queue(buoy, setting, value) => "ok {queues.add(buoy, setting, value)}\n"
-    :list(buoy) => listing(queues.queue_of(buoy))
+  match request.verb {
+    :queue(setting, value) => "ok {queues.add(request.buoy, setting, value)}\n"
+    :list => listing(queues.queue_of(request.buoy))
   }
 }
 

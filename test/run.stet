@@ -5,6 +5,7 @@
 // stet runs this in an empty folder, with the program's path in PROGRAM and a free port in PORT.
 // For more ports, use the next few.
 import exec
+import io
 import net
 import settings
 import unix
@@ -12,13 +13,29 @@ import unix
 fn main() {
   program = Env.get("PROGRAM") else panic("PROGRAM isn't set")
   port = settings.port("PORT") else panic("PORT isn't set")
-  command = exec.any_program(program, ["--operators", "127.0.0.1:{port}", "--data", "data"])
+  io.save("operators.txt", "ann 0 ann-token-0123456789\n")
+  io.save("buoys.txt", "argo 0 argo-token-0123456789\n")
+  command = exec.any_program(program, [
+    "--operators",
+    "127.0.0.1:{port}",
+    "--operator-tokens",
+    "operators.txt",
+    "--buoy-tokens",
+    "buoys.txt",
+    "--data",
+    "data",
+  ])
   :started(server) = exec.start(command, exec.Start { output: :pipe, error: :inherit })
     else panic("the server didn't start")
   if Exec.stream(server, :output)?.next() is none { panic("the server didn't start") }
 
   var clients = List<net.Conn>(), ids = List<Int>()
   for _ in 0..100 { clients.push(net.connect("127.0.0.1", port)) }
+  for client in clients {
+    client.add("login ann-token-0123456789\n".bytes)
+    if client.next() is none { panic("no greeting") }
+  }
+
   for client in clients { client.add("queue argo depth 500\n".bytes) }
   for client in clients {
     ids.push(
