@@ -22,3 +22,7 @@ pub fn Access.has_buoy(self, name: Str) -> Bool { @buoys.has(name) }
 pub fn Access.check_operator(self, socket: net.Conn, token: Str) -> auth_throttle.Outcome<Text> {
   auth_throttle.verify_token_text(socket, token, @operators)
 }
+
+pub fn Access.check_buoy(self, socket: net.Conn, token: Str) -> auth_throttle.Outcome<Text> {
+  auth_throttle.verify_token_text(socket, token, @buoys)
+}

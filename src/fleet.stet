@@ -2,7 +2,7 @@
 import bytes { Bytes }
 import server/state_machine
 import ./buoy_queue { Queue, Refusal }
-import ./command { CommandId, Setting, Value }
+import ./command { Command, CommandId, Setting, Value }
 
 pub type Fleet { queues: Map<Text, Queue> = Map() }
 
@@ -21,16 +21,27 @@ pub Fleet is state_machine.InRows {
 pub data Change { buoy: Text, action: Action }
 pub Change is Bytes
 
-pub type Action = add(setting: Setting, value: Value)
-pub type Outcome = added(CommandId)
+pub type Action = add(setting: Setting, value: Value) | pull(applied: CommandId)
+pub type Outcome = added(CommandId) | pulled(Command?)
 
 pub fn new() -> Fleet { Fleet {} }
 
 pub fn Fleet.queue_of(self, buoy: Text) -> Queue { @queues.get(buoy) else Queue.new() }
 
 pub fn Fleet.apply(edit self, change: Change) -> Outcome fails Refusal {
+  // No other buoy's queue is touched.
+  claim every other: Text {
+    other == change.buoy or @queues.get(other) == (old @queues).get(other)
+  }
+
+  // A buoy is only given a command that was pending in its own queue.
+  claim if succeeds and result is :pulled(some(next)) {
+    (old @queues).get(change.buoy) is some(before) and before.pending.has(next)
+  }
+
   edit queue = @queues.get_or_insert(change.buoy, Queue.new())
   match change.action {
     :add(setting, value) => :added(queue.add(setting, value))
+    :pull(applied) => :pulled(queue.pull(applied))
   }
 }

@@ -1,8 +1,9 @@
 // Helpers for the tests that run the real main on a simulated network, disk and clock.
-import server/scenarios { close, write_bytes }
+import server/scenarios { close, connect_to, write_bytes }
+import ./frame { Frame }
 import ./main
 
-pub const buoy_tokens = "argo 0 argo-token-0123456789\nnemo 0 nemo-token-0123456789\n"
+const buoy_tokens = "argo 0 argo-token-0123456789\nnemo 0 nemo-token-0123456789\n"
 
 const operator_tokens = """
   ann 0 ann-token-0123456789
@@ -11,6 +12,7 @@ const operator_tokens = """
   """
 
 pub const arguments: [Str] = [
+  "--buoys", "127.0.0.1:7000",
   "--operators", "127.0.0.1:8090",
   "--operator-tokens", "operators.txt",
   "--buoy-tokens", "buoys.txt",
@@ -35,4 +37,46 @@ pub fn ask(request: Str, operator: Str = "ann") -> Text {
   reply = if greeting == "ok\n" { write_bytes(operator, "{request}\n", 20s).bytes() } else { [] }
   close(operator)
   reply.utf8_lossy().trim_end()
+}
+
+pub fn hello(buoy: Str, applied: u32) -> List<u8> { frame.encode(:hello(applied, token_of(buoy))) }
+
+// Drops the named link if it's open, and makes a new one to the buoys' port.
+pub fn redial(link: Str) { connect_to(link, 7000) }
+
+pub fn surface(link: Str, buoy: Str, applied: u32) -> Text {
+  redial(link)
+  transmit(link, hello(buoy, applied))
+}
+
+pub fn acknowledge(link: Str, id: u32) -> Text { transmit(link, frame.encode(:acknowledge(id))) }
+
+// Sends bytes on the link, and describes what comes back within a second.
+pub fn transmit(link: Str, bytes: [u8]) -> Text {
+  reply = write_bytes(link, bytes, 1s)
+  var input = reply.bytes()
+  var heard = take_frames(edit input).map(describe)
+  if not input.is_empty() { heard.push("part of a frame") }
+  if reply.is_closed() { heard.push("closed") }
+  heard.join(", ")
+}
+
+// Removes the whole frames from the front of the input.
+pub fn take_frames(edit input: List<u8>) -> List<Frame> {
+  var frames = List<Frame>()
+  while frame.decode(input) is :whole(next, size) {
+    frames.push(next)
+    input.remove_range(0, size)
+  }
+
+  frames
+}
+
+fn describe(heard: Frame) -> Text {
+  match heard {
+    :command(command) => "{command.id} {command.setting} {command.value}"
+    :done => "done"
+    :refused(reason) => "refused {reason.name}"
+    :hello(_, _) | :acknowledge(_) => panic("the server sent a buoy's frame")
+  }
 }

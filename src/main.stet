@@ -6,10 +6,12 @@ import tasks
 import server/listener
 import server/state_machine
 import ./access { Access }
+import ./buoys
 import ./operators
 import ./queues { Engine }
 
 data Options is cli.Cli {
+  buoys: net.Address,         // where buoys connect
   operators: net.Address,     // where operators connect
   operator_tokens: cli.File,  // the operators' names and tokens
   buoy_tokens: cli.File,      // the buoys' names and tokens
@@ -23,8 +25,25 @@ pub fn main() {
   options = cli.read<Options>("buoy-queue")
   tokens = access.load(options.buoy_tokens.path(), options.operator_tokens.path())
   with Engine = state_machine.new() {
-    queues.run(options.data.path(), () => serve_operators(options.operators, tokens))
+    queues.run(options.data.path(), () => {
+      _ = tasks.all(
+        () => serve_buoys(options.buoys, tokens),
+        () => serve_operators(options.operators, tokens),
+      )
+    })
   }
+}
+
+fn serve_buoys(address: net.Address, tokens: Access) {
+  has_listened = listener.serve(
+    address.host,
+    address.port,
+    buoys.options,
+    port => Console.line("listening for buoys on {address.line_with_port(port)}"),
+    connection => buoys.handle_connection(edit connection, tokens),
+    buoys.send_goodbye,
+  )
+  if not has_listened { tasks.quit(1) }
 }
 
 fn serve_operators(address: net.Address, tokens: Access) {

@@ -1,9 +1,12 @@
 // How connections reach the saved queues. Each call returns once what it did is on disk.
 import error
+import server/slots
 import server/state_machine
 import ./buoy_queue { Queue, Refusal }
-import ./command { CommandId, Setting, Value }
+import ./command { Command, CommandId, Setting, Value }
 import ./fleet { Change, Fleet, Outcome }
+
+const max_wait_for_turn = 15s
 
 pub shared port Engine = state_machine.Machine<Fleet, Change, Text, Outcome, Refusal, Queue>
 
@@ -13,15 +16,41 @@ pub fn run(folder: Path, serve: concurrent fn() fails error.Error) {
     Engine,
     folder,
     fleet.new,
+    // When memory is short, buoys can still empty their queues.
+    state_machine.Config<Change> { may_grow: is_addition },
     execute: (state, change) => state.apply(change),
     look_up: (state, buoy) => state.queue_of(buoy),
     serve: serve,
   )
 }
 
+fn is_addition(change: Change) -> Bool { change.action is :add(_, _) }
+
 pub fn add(buoy: Str, setting: Setting, value: Value) -> CommandId {
-  :added(id) = state_machine.execute(Engine, Change { buoy, action: :add(setting, value) })
-  id
+  in_turn(buoy, () => {
+    :added(id) = state_machine.execute(Engine, Change { buoy, action: :add(setting, value) })
+      else panic("adding a command gives its id")
+    id
+  })
+}
+
+// Records the last id that the buoy applied, and passes its next command to `send`, which has to
+// write it to the socket before it returns. Returns that command's id, or none if there isn't one.
+pub fn deliver<E>(buoy: Str, applied: CommandId, send: fn(Command) fails E) -> CommandId? {
+  in_turn(buoy, () => {
+    :pulled(pulled) = state_machine.execute(Engine, Change { buoy, action: :pull(applied) })
+      else panic("a pull gives the next command")
+    next = try pulled
+    send(next)
+    some(next.id)
+  })
+}
+
+// Only one task at a time may change a buoy's queue or send from it. A pull waits for the disk, and
+// without this its command could be superseded or acknowledged during that wait, and still be sent.
+fn in_turn<T, E>(buoy: Str, work: fn() -> T fails E) -> T {
+  slots.run_when_free("buoy {buoy}", () => 1, max_wait_for_turn, work)
+    else fail error.new(503, "the buoy's queue is busy")
 }
 
 pub fn queue_of(buoy: Str) -> Queue { state_machine.look_up(Engine, buoy) }

@@ -16,6 +16,8 @@ fn main() {
   io.save("operators.txt", "ann 0 ann-token-0123456789\n")
   io.save("buoys.txt", "argo 0 argo-token-0123456789\n")
   command = exec.any_program(program, [
+    "--buoys",
+    "127.0.0.1:{port.number() + 1}",
     "--operators",
     "127.0.0.1:{port}",
     "--operator-tokens",

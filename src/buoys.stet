@@ -1,0 +1,89 @@
+// Handles one surfacing. The buoy says hello, and then gets one command at a time, so that each is
+// taken from the queue as late as possible.
+import error
+import net
+import server/listener
+import ./access { Access }
+import ./buoy_queue { Refusal }
+import ./command { CommandId }
+import ./frame { Frame, Reason }
+import ./queues
+
+pub const options: listener.Options = listener.Options {
+  files_per_connection: 0,
+  idle_timeout: 2m,
+  // A write holds the buoy's turn. It only waits if the buoy acknowledges what it hasn't read.
+  write_timeout: 5s,
+  shutdown_timeout: 4s,
+}
+
+pub fn handle_connection(edit connection: listener.Connection, tokens: Access) {
+  serve(edit connection, tokens) catch Reason(reason) { send(edit connection, :refused(reason)) }
+}
+
+fn serve(edit connection: listener.Connection, tokens: Access) {
+  :hello(announced, token) = receive(edit connection) else fail Reason.bad_frame
+  buoy = match tokens.check_buoy(connection.socket, token) {
+    :valid(name) => name
+    :invalid => fail Reason.bad_token
+    :try_later => fail Reason.try_later
+  }
+
+  var sent_here = answer(edit connection, buoy, announced, none)
+  while sent_here is not none {
+    :acknowledge(applied) = receive(edit connection) else fail Reason.bad_frame
+    sent_here = answer(edit connection, buoy, applied, sent_here)
+  }
+
+  send(edit connection, :done)
+}
+
+// Records that the buoy has applied a command, and sends it the next one, unless this connection
+// has carried that already. Returns the next one's id, or none if nothing is pending.
+fn answer(
+  edit connection: listener.Connection,
+  buoy: Str,
+  applied: CommandId,
+  sent_here: CommandId?,
+) -> CommandId? {
+  queues.deliver(buoy, applied, next => {
+    if next.id != sent_here { send(edit connection, :command(next)) }
+  }) catch e {
+    match e {
+      Refusal(_) => {
+        Log.line("buoy {buoy} says that it applied command {applied}, which it was never sent")
+        fail Reason.unknown_id
+      }
+      error.Error(_) => fail Reason.try_later
+      listener.EndReason(reason) => fail reason
+    }
+  }
+}
+
+// Waits for a whole frame. If the link drops first, this fails and the part that came is dropped.
+fn receive(edit connection: listener.Connection) -> Frame {
+  connection.mark_idle()
+  loop {
+    match frame.decode(connection.buffered()) {
+      :whole(received, size) => {
+        connection.skip(size)
+        return received
+      }
+      :partial => connection.fill_buffer()
+      :damaged => fail Reason.bad_frame
+    }
+  }
+}
+
+fn send(edit connection: listener.Connection, outgoing: Frame) {
+  connection.send(frame.encode(outgoing))
+  connection.flush()  // A command that was held back could go out after it had been superseded.
+}
+
+// The listener calls this whenever a connection ends, unless handle_connection returned normally.
+pub fn send_goodbye(socket: net.Conn, reason: listener.EndReason) {
+  match reason {
+    :full | :draining => _ = Net.write(socket, frame.encode(:refused(:try_later)))
+    :idle | :too_long | :stopped(_) | :closed | :aborted => {}
+  }
+}

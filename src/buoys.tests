@@ -1,0 +1,157 @@
+// Scenes in which buoys surface and talk to the real main.
+import server/scenarios {
+  checkpoint, close, kill, power_loss, send_sigterm, set_disk_fault, start, wait, write_bytes,
+}
+import ./harness { acknowledge, ask, hello, redial, surface, transmit, with_server }
+
+with scenarios
+
+test "a buoy pulls its own pending commands in order, and is then told that it's done" {
+  with_server(() => {
+    for request in ["argo depth 500", "argo rate 10", "nemo rate 60", "argo depth 900"] {
+      expect ask("queue {request}").starts_with("ok")
+    }
+
+    expect surface("link", "argo", 0) == "2 rate 10"
+    expect ask("list argo")
+      == "ok 2 pending, last acknowledged 0\n2 sent rate 10\n3 waiting depth 900"
+    expect acknowledge("link", 2) == "3 depth 900"
+    expect acknowledge("link", 3) == "done, closed"
+    expect ask("list argo") == "ok 0 pending, last acknowledged 3"
+    expect surface("link", "nemo", 0) == "1 rate 60"
+  })
+}
+
+test "an acknowledged command isn't sent again for a stale id, even after a restart" {
+  with_server(() => {
+    expect ask("queue argo depth 500") == "ok 1"
+    expect ask("queue argo rate 10") == "ok 2"
+    expect surface("link", "argo", 0) == "1 depth 500"
+    expect acknowledge("link", 1) == "2 rate 10"
+    expect surface("link", "argo", 0) == "2 rate 10"
+
+    match each("kill", "power", "term") {
+      "kill" => kill()
+      "power" => power_loss()
+      else => send_sigterm()
+    }
+
+    start([])
+    wait(24h, jumps: 2)
+    expect surface("link", "argo", 0) == "2 rate 10"
+    expect surface("link", "argo", 2) == "done, closed"
+    expect surface("link", "argo", 1) == "done, closed"
+  })
+}
+
+test "a replayed acknowledgement gets no second copy of a command" {
+  with_server(() => {
+    expect ask("queue argo depth 500") == "ok 1"
+    expect ask("queue argo rate 10") == "ok 2"
+    expect surface("link", "argo", 0) == "1 depth 500"
+    expect acknowledge("link", 1) == "2 rate 10"
+    expect acknowledge("link", 1) == ""
+    expect acknowledge("link", 2) == "done, closed"
+  })
+}
+
+test "a command that's replaced during a surfacing is skipped, or followed by its replacement" {
+  with_server(() => {
+    expect ask("queue argo depth 500") == "ok 1"
+    expect ask("queue argo rate 10") == "ok 2"
+    expect surface("link", "argo", 0) == "1 depth 500"
+    expect ask("queue argo rate 20") == "ok 3"
+    expect ask("queue argo depth 900") == "ok 4"
+    expect acknowledge("link", 1) == "3 rate 20"
+    expect acknowledge("link", 3) == "4 depth 900"
+  })
+}
+
+test "a frame that's cut short changes no queue" {
+  with_server(() => {
+    expect ask("queue argo depth 500") == "ok 1"
+    expect surface("link", "argo", 0) == "1 depth 500"
+    listing = ask("list argo")
+
+    greeting = hello("argo", 1)
+    for cut in 1..greeting.size {
+      redial("link")
+      expect transmit("link", greeting[..cut]) == ""
+    }
+
+    acknowledgement = frame.encode(:acknowledge(1))
+    for cut in 1..acknowledgement.size {
+      expect surface("link", "argo", 0) == "1 depth 500"
+      expect transmit("link", acknowledgement[..cut]) == ""
+    }
+
+    close("link")
+    expect ask("list argo") == listing
+  })
+}
+
+test "a frame may arrive a byte at a time" {
+  with_server(() => {
+    expect ask("queue argo depth 500") == "ok 1"
+    redial("link")
+    heard = hello("argo", 0).map(byte => transmit("link", [byte]))
+    expect heard.join("") == "1 depth 500"
+  })
+}
+
+test "a wrong token, a wrong frame or an id that was never sent is refused, and changes nothing" {
+  with_server(() => {
+    expect ask("queue argo depth 500") == "ok 1"
+    since = checkpoint()
+    for (bytes, reason) in [
+      (hello("stranger", 0), "bad_token"),
+      (hello("ann", 0), "bad_token"),
+      (hello("argo", 1), "unknown_id"),
+      (frame.encode(:acknowledge(1)), "bad_frame"),
+      (concat([hello("argo", 0)[..9], hello("argo", 0)]), "bad_frame"),
+    ] {
+      redial("link")
+      expect transmit("link", bytes) == "refused {reason}, closed"
+    }
+
+    expect since.was_logged("which it was never sent")
+    expect ask("list argo") == "ok 1 pending, last acknowledged 0\n1 waiting depth 500"
+  })
+}
+
+test "an acknowledgement that can't be saved isn't answered as if it had been" {
+  with_server(() => {
+    expect ask("queue argo depth 500") == "ok 1"
+    expect surface("link", "argo", 0) == "1 depth 500"
+    set_disk_fault(:full)
+    reply = write_bytes("link", frame.encode(:acknowledge(1)), 20s)
+    expect reply.bytes() == frame.encode(:refused(:try_later))
+
+    set_disk_fault(:ok)
+    wait(10s)
+    expect surface("link", "argo", 1) == "done, closed"
+  })
+}
+
+test "a silent buoy is disconnected after two minutes, and its command stays pending" {
+  with_server(() => {
+    expect ask("queue argo depth 500") == "ok 1"
+    expect surface("link", "argo", 0) == "1 depth 500"
+    wait(110s)
+    expect transmit("link", []) == ""
+    wait(10s)
+    expect transmit("link", []) == "closed"
+    expect surface("link", "argo", 0) == "1 depth 500"
+  })
+}
+
+test "a shutdown tells a surfaced buoy to try later, and doesn't wait for it" {
+  with_server(() => {
+    expect ask("queue argo depth 500") == "ok 1"
+    expect surface("link", "argo", 0) == "1 depth 500"
+    since = checkpoint()
+    send_sigterm()
+    expect since.exit_codes() == [0] and checkpoint().at - since.at < 1000
+    expect transmit("link", []) == "refused try_later, closed"
+  })
+}
