@@ -1,0 +1,236 @@
+// A scripted buoy on a bad link calls the real main, while an operator replaces its commands.
+import fake_net
+import tasks
+import test_peers { Client, PeerEvent, Step, with_peers }
+import server/scenarios { set_disk_fault }
+import ./command { Command, CommandId }
+import ./frame
+import ./harness { acknowledge, ask, hello, surface, take_frames, with_server }
+
+with scenarios
+
+// What the buoy does after it has applied a command.
+type Move = acknowledge | drop_mid_frame | replay_old_acknowledgements | dive_early
+
+type Buoy {
+  moves: List<Move>,
+  announces_stale_id: Bool,
+  dials_left: Size = 6,
+  applied: List<Command> = [],
+  reported: CommandId = 0,   // The highest id that it has reported on this connection.
+  confirmed: CommandId = 0,  // The highest id that it has reported and had an answer to.
+  is_done: Bool = false,
+}
+
+fn Buoy.last_applied(self) -> CommandId { @applied.last()?.id else 0 }
+
+fn Buoy.react(edit self, event: PeerEvent, edit input: List<u8>) -> List<Step> {
+  match event.kind {
+    :opened => {
+      input.clear()
+      @reported = if @announces_stale_id { 0 } else { @last_applied() }
+      [Step { action: :send(hello("argo", @reported)) }]
+    }
+    :bytes => {
+      var steps = List<Step>()
+      for heard in take_frames(edit input) {
+        if heard is :command(next) { steps += @obey(next) }
+        if heard is :done { @is_done = true }
+        if heard is :refused(reason) { expect reason is :try_later }
+      }
+
+      steps
+    }
+    :ended | :reset | :refused => if @is_done { [Step { action: :close }] } else { @redial(2000) }
+    :timer => []
+  }
+}
+
+fn Buoy.obey(edit self, next: Command) -> List<Step> {
+  @confirmed = max(@confirmed, @reported)
+  expect next.id > @confirmed  // Nothing that it has acknowledged comes again.
+  if next.id > @last_applied() { @applied.push(next) } else { expect @applied.has(next) }
+
+  acknowledgement = frame.encode(:acknowledge(next.id))
+  move: Move = if @moves.is_empty() { :acknowledge } else { @moves.remove(0) }
+  match move {
+    :acknowledge => {
+      @reported = next.id
+      [Step { action: :send(acknowledgement) }]
+    }
+    :replay_old_acknowledgements => {
+      @reported = next.id
+      @applied.map(each => Step { action: :send(frame.encode(:acknowledge(each.id))) })
+    }
+    :drop_mid_frame => {
+      cut: List<Step> = [Step { action: :send(acknowledgement[..6]) }]
+      cut + @redial(10)
+    }
+    :dive_early => @redial(3000)
+  }
+}
+
+fn Buoy.redial(edit self, after_ms: Int) -> List<Step> {
+  if @dials_left == 0 { return [Step { action: :close }] }
+  @dials_left -= 1
+  [Step { action: :close }, Step { after_ms, action: :dial(7000) }]
+}
+
+// Goes through what the server has written to all its sockets, in order. A depth command is
+// superseded once a later one has been sent to the buoy, or confirmed to the operator.
+fn no_superseded_command_was_sent() -> Bool {
+  var newest = 0, unread = Map<Int, List<u8>>()
+  for event in Network.recorded_events() {
+    :sent(bytes) = event.kind else continue
+    if event.side is :client { continue }
+
+    edit written = unread.get_or_insert(event.connection, [])
+    written.extend(bytes)
+    if event.port == 7000 {
+      for sent in take_frames(edit written) {
+        if sent is :command(next) and next.setting == "depth" {
+          if next.id < newest { return false }
+          newest = next.id
+        }
+      }
+    } else {
+      while test_peers.read_line(edit written) is some(line) {
+        if line.strip_prefix("ok ")?.to_int() is some(id) { newest = max(newest, id) }
+      }
+    }
+  }
+
+  true
+}
+
+// Plays a buoy's script while the operator queues `depth 900`, and returns the operator's reply.
+fn play_beside_replacement(
+  steps: List<Step>,
+  replace_after: Duration,
+  react: fn(PeerEvent, edit List<u8>) -> List<Step>,
+) -> Text {
+  outcome = always(no_superseded_command_was_sent, () => {
+    with_peers(2m, [], [Client { name: "argo", steps }], react, () => {
+      _ = tasks.sleep(replace_after)
+      reply = ask("queue argo depth 900")
+      _ = tasks.sleep(8s)
+      reply
+    })
+  })
+
+  expect not outcome.traffic.is_empty()
+  outcome.result else panic("the operator didn't finish")
+}
+
+fn queue_first_commands() {
+  expect ask("queue argo rate 10") == "ok 1"
+  expect ask("queue argo depth 500") == "ok 2"
+  expect ask("queue argo mission reload") == "ok 3"
+}
+
+fn Buoy.surface_beside_replacement(edit self, replace_after: Duration) -> Text {
+  steps: List<Step> = [Step { after_ms: 100, action: :dial(7000) }]
+  play_beside_replacement(steps, replace_after, (event, input) => @react(event, edit input))
+}
+
+// Has the buoy surface once more on a good link, and checks that it ends up with every setting.
+fn Buoy.check_nothing_was_lost(edit self, operator_reply: Str) {
+  @moves = []
+  @is_done = false
+  client = Client { name: "argo", steps: [Step { action: :dial(7000) }] }
+  _ = with_peers(
+    1m,
+    [],
+    [client],
+    (event, input) => @react(event, edit input),
+    () => tasks.sleep(5s),
+  )
+  expect @is_done
+
+  settings = Map.of(@applied, command => (Text(command.setting), Text(command.value)))
+  expect settings.get("rate") == "10" and settings.get("mission") == "reload"
+  expect settings.get("depth") == "900"
+    or (settings.get("depth") == "500" and operator_reply != "ok 4")
+  expect ask("list argo") == "ok 0 pending, last acknowledged {@last_applied()}"
+}
+
+test "whatever fails, a buoy on a bad link gets each command, and never a superseded one" {
+  set_time_limit(120s)
+  with_server(() => {
+    queue_first_commands()
+    var buoy = Buoy {
+      moves: [:drop_mid_frame, :acknowledge, :dive_early, :replay_old_acknowledgements],
+      announces_stale_id: true,
+    }
+
+    reply = simulate(() => buoy.surface_beside_replacement(50ms))
+    buoy.check_nothing_was_lost(reply)
+  })
+}
+
+test "however a buoy behaves, it gets each command, and never a superseded one" (
+  moves: [Move; 5],
+  announces_stale_id: Bool,
+  delay: u8,
+) {
+  set_time_limit(120s)
+  with_server(() => {
+    queue_first_commands()
+    var buoy = Buoy { moves: copy moves[..], announces_stale_id }
+    expect buoy.surface_beside_replacement(10ms * Int(delay)) == "ok 4"
+    buoy.check_nothing_was_lost("ok 4")
+  })
+}
+
+test "a replacement that arrives while a pull waits for the disk isn't overtaken" {
+  set_time_limit(120s)
+  with_server(() => {
+    queue_first_commands()
+    set_disk_fault(:slow(200ms))
+    var buoy = Buoy { moves: [], announces_stale_id: false }
+    replace_after = each(50ms, 200ms, 350ms)
+    expect simulate(only: [], () => buoy.surface_beside_replacement(replace_after)) == "ok 4"
+    buoy.check_nothing_was_lost("ok 4")
+  })
+}
+
+// The simulated socket holds 64 KB, so the server's write stalls in the middle of command 16.
+test "a command that's stuck in a write isn't sent after its replacement was queued" {
+  with_server(() => {
+    for n in 1..=15 {
+      expect ask("queue argo filler{n} {"x".repeat(4096)}") == "ok {n}"
+    }
+
+    expect ask("queue argo depth {"5".repeat(4096)}") == "ok 16"
+
+    var steps: List<Step> = [
+      Step { action: :dial(7000) },
+      Step { action: :limit_reads(0, 100) },
+      Step { action: :send(hello("argo", 0)) },
+    ]
+    for id in 1..=15 {
+      steps.push(Step { action: :send(frame.encode(:acknowledge(u32(id)))) })
+    }
+
+    steps.push(Step { after_ms: each(3000, 9000), action: :limit_reads(1 << 20, 100) })
+
+    // The operator waits until the buoy reads again, or until the server gives up on it.
+    expect play_beside_replacement(steps, 1s, (_, _) => []) == "ok 17"
+    expect surface("link", "argo", 15) == "17 depth 900"
+  })
+}
+
+test "a buoy's old and new connections share one queue, whichever is heard first" {
+  with_server(() => {
+    queue_first_commands()
+    expect surface("old", "argo", 0) == "1 rate 10"
+    (on_old, on_new) = simulate(only: [], () => {
+      tasks.all(() => acknowledge("old", 1), () => surface("new", "argo", 0))
+    })
+
+    expect on_old == "2 depth 500"
+    expect on_new == "1 rate 10" or on_new == "2 depth 500"
+    expect acknowledge("new", 2) == "3 mission reload"
+    expect acknowledge("old", 1) == "3 mission reload"
+  })
+}
