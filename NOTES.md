@@ -4,11 +4,12 @@
 - **Does a newer command always replace an older one for the same setting?** The spec says that it "can". Here it always does, so a buoy has at most one pending command for each setting.
 - **What about a command that's already on the link when its replacement is queued?** It can't be called back, so the buoy may apply it. It's never sent again, and the replacement follows it.
 - **When does an acknowledgement count?** Once the server has saved it, which is before it answers. If the link or the server fails first, and the buoy then announces a stale id, it gets that command again under the same id.
+- **What if a buoy announces an id that it was never sent?** That happens if the data was lost or restored from a backup. Believing it could discard commands that the buoy has never seen, so it's refused and logged until an operator sends `resume`.
 
 ## Rules that must always hold
 1. A buoy never gets a command again once it has acknowledged it, even if it comes back with a stale id.
 2. Once I've queued a replacement, the old command is never sent, so it never follows its replacement either.
-3. A command that I've queued waits until its buoy acknowledges it or I replace it, even through a restart or a power cut.
+3. A command that I've queued waits until its buoy acknowledges it or I replace or drop it, even through a restart or a power cut.
 4. A buoy gets its own commands and no others, in the order that I queued them, and an id never stands for two commands.
 5. Decoding an encoded frame gives back the same record.
 6. A frame that arrives cut short changes no queue.

@@ -8,6 +8,7 @@ pub type Refusal =
   | too_many_settings
   | out_of_ids
   | unknown_id  // The buoy reported an id that's higher than any that it was sent.
+  | not_ahead   // There's no need to resume, since the buoy may report that id already.
 
 pub type Queue {
   pub readonly pending: List<Command> = [],
@@ -100,4 +101,26 @@ pub fn Queue.pull(edit self, applied: CommandId) -> Command? fails Refusal {
   next = try @pending.first()
   @last_sent = next.id
   next
+}
+
+// Takes an operator's word that the buoy has applied ids that this queue never sent, as after a
+// restore from a backup. Drops and returns the pending commands with those ids, since the buoy may
+// have applied them, and would ignore them if it hadn't.
+pub fn Queue.resume_after(edit self, applied: CommandId) -> List<Command> fails Refusal {
+  claim succeeds == (applied > old @last_sent)
+  claim if fails { self == old self }
+  claim if succeeds { @last_acknowledged == applied }
+  claim if succeeds {
+    every waiting in old @pending {
+      if waiting.id > applied { @pending.has(waiting) } else { result.has(waiting) }
+    }
+  }
+
+  if applied <= @last_sent { fail Refusal.not_ahead }
+  dropped = @pending.filter(waiting => waiting.id <= applied)
+  @pending.retain(waiting => waiting.id > applied)
+  @last_queued = max(@last_queued, applied)
+  @last_sent = applied
+  @last_acknowledged = applied
+  dropped
 }

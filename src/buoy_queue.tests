@@ -49,6 +49,14 @@ test "a command that was never sent can't be acknowledged" {
   expect queue.ids() == [1]
 }
 
+test "resuming keeps the commands that the buoy can't have applied" {
+  var queue = Queue.new()
+  for setting in ["depth", "rate", "mission"] { _ = queue.add(setting, "") }
+  expect queue.resume_after(2).map(dropped => dropped.id) == [1, 2]
+  expect queue.pull(2)?.id == 3
+  expect queue.add("depth", "") == 4
+}
+
 // With so few settings and ids, random steps often meet.
 type Topic = depth | rate | mission
 type SmallId = u32 where it <= 12

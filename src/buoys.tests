@@ -155,3 +155,17 @@ test "a shutdown tells a surfaced buoy to try later, and doesn't wait for it" {
     expect transmit("link", []) == "refused try_later, closed"
   })
 }
+
+test "a buoy that's ahead of the server is served again once an operator resumes it" {
+  with_server(() => {
+    expect ask("queue argo depth 500") == "ok 1"
+    expect surface("link", "argo", 57) == "refused unknown_id, closed"
+    expect ask("resume argo 57") == "ok 1 dropped\n1 dropped depth 500"
+    expect ask("resume argo 57") == "error not_ahead"
+    expect ask("queue argo depth 500") == "ok 58"
+
+    power_loss()
+    start([])
+    expect surface("link", "argo", 57) == "58 depth 500"
+  })
+}

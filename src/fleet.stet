@@ -21,8 +21,12 @@ pub Fleet is state_machine.InRows {
 pub data Change { buoy: Text, action: Action }
 pub Change is Bytes
 
-pub type Action = add(setting: Setting, value: Value) | pull(applied: CommandId)
-pub type Outcome = added(CommandId) | pulled(Command?)
+pub type Action =
+  | add(setting: Setting, value: Value)
+  | pull(applied: CommandId)
+  | resume_after(applied: CommandId)
+
+pub type Outcome = added(CommandId) | pulled(Command?) | resumed(dropped: List<Command>)
 
 pub fn new() -> Fleet { Fleet {} }
 
@@ -43,5 +47,6 @@ pub fn Fleet.apply(edit self, change: Change) -> Outcome fails Refusal {
   match change.action {
     :add(setting, value) => :added(queue.add(setting, value))
     :pull(applied) => :pulled(queue.pull(applied))
+    :resume_after(applied) => :resumed(queue.resume_after(applied))
   }
 }

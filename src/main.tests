@@ -31,6 +31,8 @@ test "a bad line closes the connection, and the lines after it aren't run" {
       "",
       "dive argo",
       "queue argo",
+      "resume argo -1",
+      "resume argo 4294967296",
       "queue argo Depth 500",
       "queue argo  500",
       "queue argo depth 5\r00",

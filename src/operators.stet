@@ -5,7 +5,7 @@ import tasks
 import server/listener
 import ./access { Access }
 import ./buoy_queue { Queue, Refusal }
-import ./command { Setting, Value }
+import ./command { Command, CommandId, Setting, Value }
 import ./queues
 
 const max_line_size = 8192
@@ -16,7 +16,7 @@ pub const options: listener.Options = listener.Options {
 }
 
 data Request { buoy: Text, verb: Verb }
-type Verb = queue(setting: Setting, value: Value) | list
+type Verb = queue(setting: Setting, value: Value) | list | resume(applied: CommandId)
 
 fn parse_request(line: [u8]) -> Request? {
   text = try line.utf8()
@@ -28,6 +28,7 @@ fn parse_request(line: [u8]) -> Request? {
       :queue(try Setting.of(setting), try Value.of(words[3..].join(" ")))
     }
     ["list", _] => :list
+    ["resume", _, id] => :resume(try u32.of(try id.parse_digits(10)))
     else => return none
   }
 
@@ -74,6 +75,10 @@ fn carry_out(request: Request) -> Text {
   match request.verb {
     :queue(setting, value) => "ok {queues.add(request.buoy, setting, value)}\n"
     :list => listing(queues.queue_of(request.buoy))
+    :resume(applied) => {
+      dropped = queues.resume_after(request.buoy, applied)
+      "ok {dropped.size} dropped\n" + dropped.map(each => line_for(each, "dropped")).join("")
+    }
   }
 }
 
@@ -81,10 +86,14 @@ fn listing(queue: Queue) -> Text {
   var lines = "ok {queue.pending.size} pending, last acknowledged {queue.last_acknowledged}\n"
   for waiting in queue.pending {
     status = if waiting.id == queue.last_sent { "sent" } else { "waiting" }
-    lines.add("{waiting.id} {status} {waiting.setting} {waiting.value}\n")
+    lines.add(line_for(waiting, status))
   }
 
   lines
+}
+
+fn line_for(listed: Command, status: Str) -> Text {
+  "{listed.id} {status} {listed.setting} {listed.value}\n"
 }
 
 // The listener calls this whenever a connection ends, unless handle_connection returned normally.

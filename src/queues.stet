@@ -46,6 +46,18 @@ pub fn deliver<E>(buoy: Str, applied: CommandId, send: fn(Command) fails E) -> C
   })
 }
 
+// Returns the commands that were dropped.
+pub fn resume_after(buoy: Str, applied: CommandId) -> List<Command> {
+  in_turn(buoy, () => {
+    :resumed(dropped) = state_machine.execute(Engine, Change {
+      buoy,
+      action: :resume_after(applied),
+    }) else panic("resuming gives the dropped commands")
+
+    dropped
+  })
+}
+
 // Only one task at a time may change a buoy's queue or send from it. A pull waits for the disk, and
 // without this its command could be superseded or acknowledged during that wait, and still be sent.
 fn in_turn<T, E>(buoy: Str, work: fn() -> T fails E) -> T {
