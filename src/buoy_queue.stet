@@ -1,4 +1,6 @@
 // One buoy's queue, and the rules for changing it. Other modules can't write its fields.
+must only panic explicitly
+
 import bytes { Bytes }
 import ./command { Command, CommandId, Setting, Value }
 

@@ -22,6 +22,14 @@ pub fn handle_connection(edit connection: listener.Connection, tokens: Access) {
 }
 
 fn serve(edit connection: listener.Connection, tokens: Access) {
+  // A queue is only changed for the buoy that signed in, and for an id that came in a whole frame.
+  claim before queues.deliver(name, _, _) {
+    last Access.check_buoy returned :valid(signed_in) and signed_in == name
+  }
+
+  claim before queues.deliver(_, id, _) { last receive returned heard and reports(heard, id) }
+  claim never uses queues.Engine except [queues.deliver]
+
   :hello(announced, token) = receive(edit connection) else fail Reason.bad_frame
   buoy = match tokens.check_buoy(connection.socket, token) {
     :valid(name) => name
@@ -36,6 +44,13 @@ fn serve(edit connection: listener.Connection, tokens: Access) {
   }
 
   send(edit connection, :done)
+}
+
+spec fn reports(heard: Frame, id: CommandId) -> Bool {
+  match heard {
+    :hello(applied, _) | :acknowledge(applied) => applied == id
+    :command(_) | :done | :refused(_) => false
+  }
 }
 
 // Records that the buoy has applied a command, and sends it the next one, unless this connection
@@ -62,6 +77,10 @@ fn answer(
 
 // Waits for a whole frame. If the link drops first, this fails and the part that came is dropped.
 fn receive(edit connection: listener.Connection) -> Frame {
+  claim if succeeds {
+    last frame.decode returned :whole(decoded, _) and decoded == result
+  }
+
   connection.mark_idle()
   loop {
     match frame.decode(connection.buffered()) {

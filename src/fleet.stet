@@ -1,4 +1,7 @@
-// The state that's saved, which is a queue for each buoy. Nothing here waits.
+// The state that's saved, which is a queue for each buoy. Nothing here waits, and a panic would end
+// the server.
+must only panic explicitly
+
 import bytes { Bytes }
 import server/state_machine
 import ./buoy_queue { Queue, Refusal }
