@@ -15,3 +15,12 @@
 6. A frame that arrives cut short changes no queue.
 
 ## Other rules
+- A replacement joins the back of the queue, and doesn't take the old command's place.
+- Queuing the same value twice makes two commands, so that a mission can be reloaded again. An operator who retries may therefore have a command applied twice.
+- A connection carries each command once, so a replayed acknowledgement may get no answer.
+- A buoy may have several connections open, such as a dead one and a new one. They share its queue.
+- A command is listed as `sent` once the server has tried to send it, whether or not it arrived.
+- A buoy is disconnected after 2 minutes of silence, or when a write to it has been stuck for 5 seconds. A change to its queue waits for such a write, and gets `try_later` after 15 seconds.
+- An operator is disconnected after 10 minutes of silence, or 1 minute before signing in.
+- While the disk is full, buoys are told to try later. When memory is short, `queue` is refused and buoys are still served.
+- The tokens files are read at startup. Taking a buoy out of its file keeps its queue. The server won't start if a buoy and an operator share a token.
