@@ -59,6 +59,7 @@ pub fn Queue.add(edit self, setting: Setting, value: Value) -> CommandId fails R
   claim if fails { self == old self }
   claim if succeeds { result == @last_queued and result == old @last_queued + 1 }
   claim if succeeds { @pending.last() == Command { id: result, setting, value } }
+  claim @last_sent == old @last_sent and @last_acknowledged == old @last_acknowledged
 
   // Only the commands for other settings stay, and they all do.
   claim if succeeds {
@@ -84,7 +85,8 @@ pub fn Queue.pull(edit self, applied: CommandId) -> Command? fails Refusal {
   claim if fails { self == old self }
   claim if succeeds { @last_acknowledged == max(old @last_acknowledged, applied) }
   claim if succeeds { result == @pending.first() }
-  claim if succeeds and result is some(next) { @last_sent == next.id }
+  claim if succeeds { @last_sent == (result?.id else old @last_sent) }
+  claim @last_queued == old @last_queued
 
   // What's sent has never been acknowledged, and isn't older than anything that was sent before.
   claim if succeeds and result is some(next) {
@@ -116,6 +118,20 @@ pub fn Queue.resume_after(edit self, applied: CommandId) -> List<Command> fails 
     every waiting in old @pending {
       if waiting.id > applied { @pending.has(waiting) } else { result.has(waiting) }
     }
+  }
+
+  // What's reported as dropped was pending, and is no longer.
+  claim if succeeds {
+    result == (old @pending).filter(waiting => waiting.id <= applied)
+  }
+
+  claim if succeeds {
+    every dropped in result { not @pending.has(dropped) }
+  }
+
+  // The next id is the lowest that neither this queue nor the buoy has used.
+  claim if succeeds {
+    @last_sent == applied and @last_queued == max(old @last_queued, applied)
   }
 
   if applied <= @last_sent { fail Refusal.not_ahead }

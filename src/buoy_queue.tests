@@ -57,49 +57,81 @@ test "resuming keeps the commands that the buoy can't have applied" {
   expect queue.add("depth", "") == 4
 }
 
+test "resuming far ahead drops everything, and skips only the ids that the buoy has used" {
+  var queue = Queue.new()
+  _ = queue.add("depth", "500")
+  expect queue.resume_after(4_294_967_294).map(dropped => dropped.id) == [1]
+  expect queue.ids().is_empty()
+  expect queue.add("depth", "900") == 4_294_967_295
+  expect queue.pull(4_294_967_294)?.id == 4_294_967_295
+}
+
 // With so few settings and ids, random steps often meet.
 type Topic = depth | rate | mission
 type SmallId = u32 where it <= 12
-type Step = add(Topic) | pull(SmallId) | acknowledge_last
+type Step = add(Topic) | pull(SmallId) | acknowledge_last | resume(SmallId)
 
-// The spec's rules, on a history from which nothing is ever removed.
-type Model { queued: List<Topic> = [], sent: List<Int> = [0], reported: List<Int> = [] }
+// The spec's rules, on a history from which nothing is ever removed. `reported` has the ids that
+// the buoy is known to have applied, by its own word or an operator's.
+type Model {
+  queued: List<Command> = [],
+  sent: List<CommandId> = [],
+  reported: List<CommandId> = [],
+}
 
-fn Model.next_id(self) -> Int? {
-  for index, topic in @queued {
-    is_superseded = @queued[index + 1..].has(topic)
-    is_acknowledged = @reported.any(id => id >= index + 1)
-    if not is_superseded and not is_acknowledged { return index + 1 }
-  }
+fn highest(ids: [CommandId]) -> CommandId { ids.max() else 0 }
 
-  none
+fn Model.unused_id(self) -> CommandId { highest(@queued.map(each => each.id) + @reported) + 1 }
+
+fn Model.could_have_applied(self, id: CommandId) -> Bool { id <= highest(@sent + @reported) }
+
+fn Model.pending(self) -> List<Command> {
+  @queued.filter(each => {
+    is_superseded = @queued.any(other => other.setting == each.setting and other.id > each.id)
+    not is_superseded and each.id > highest(@reported)
+  })
+}
+
+fn add_to_both(edit queue: Queue, edit model: Model, topic: Topic) {
+  added = Command { id: model.unused_id(), setting: topic.name, value: "{model.queued.size}" }
+  model.queued.push(added)
+  expect queue.add(added.setting, added.value) == added.id
 }
 
 fn pull_from_both(edit queue: Queue, edit model: Model, applied: CommandId) {
-  if model.sent.all(id => id < applied) {
+  if not model.could_have_applied(applied) {
     expect queue.pull(applied) fails :unknown_id
     return
   }
 
   model.reported.push(applied)
-  expected = model.next_id()
-  expect queue.pull(applied).map(next => Int(next.id)) == expected
-  if expected is some(id) { model.sent.push(id) }
+  expected = model.pending().first()
+  expect queue.pull(applied) == expected
+  if expected is some(next) { model.sent.push(next.id) }
+}
+
+fn resume_both(edit queue: Queue, edit model: Model, applied: CommandId) {
+  if model.could_have_applied(applied) {
+    expect queue.resume_after(applied) fails :not_ahead
+    return
+  }
+
+  was_pending = model.pending()
+  model.reported.push(applied)
+  expect queue.resume_after(applied) == was_pending.filter(each => not model.pending().has(each))
 }
 
 test "a queue agrees with a plain history" (steps: List<Step>) {
   var queue = Queue.new(), model = Model {}
   for step in steps {
     match step {
-      :add(topic) => {
-        model.queued.push(topic)
-        expect queue.add(topic.name, "") == model.queued.size
-      }
+      :add(topic) => add_to_both(edit queue, edit model, topic)
       :pull(applied) => pull_from_both(edit queue, edit model, applied)
-      :acknowledge_last => {
-        applied = u32(model.sent[model.sent.size - 1])
-        pull_from_both(edit queue, edit model, applied)
-      }
+      :acknowledge_last => pull_from_both(edit queue, edit model, highest(model.sent))
+      :resume(applied) => resume_both(edit queue, edit model, applied)
     }
+
+    expect queue.pending == model.pending()
+    expect queue.last_acknowledged == highest(model.reported)
   }
 }
