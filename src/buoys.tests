@@ -169,3 +169,20 @@ test "a buoy that's ahead of the server is served again once an operator resumes
     expect surface("link", "argo", 57) == "58 depth 500"
   })
 }
+
+test "a surfaced buoy skips what a resume drops, and its late acknowledgements still fit" {
+  with_server(() => {
+    for n in 1..=4 { expect ask("queue argo s{n} {n}") == "ok {n}" }
+
+    expect surface("link", "argo", 0) == "1 s1 1"
+    expect ask("resume argo 1") == "error not_ahead"
+    expect ask("resume argo 2") == "ok 2 dropped\n1 dropped s1 1\n2 dropped s2 2"
+    expect ask("list argo") == "ok 2 pending, last acknowledged 2\n3 waiting s3 3\n4 waiting s4 4"
+    expect acknowledge("link", 1) == "3 s3 3"
+
+    expect ask("resume argo 9") == "ok 2 dropped\n3 dropped s3 3\n4 dropped s4 4"
+    expect ask("queue argo s4 again") == "ok 10"
+    expect acknowledge("link", 3) == "10 s4 again"
+    expect acknowledge("link", 10) == "done, closed"
+  })
+}

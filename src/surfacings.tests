@@ -77,9 +77,10 @@ fn Buoy.redial(edit self, after_ms: Int) -> List<Step> {
 }
 
 // Goes through what the server has written to all its sockets, in order. A depth command is
-// superseded once a later one has been sent to the buoy, or confirmed to the operator.
-fn no_superseded_command_was_sent() -> Bool {
-  var newest = 0, unread = Map<Int, List<u8>>()
+// superseded once a later one has been sent to the buoy, or confirmed to the operator. Any command
+// is withdrawn once the operator has been told that it was dropped.
+fn no_withdrawn_command_was_sent() -> Bool {
+  var newest = 0, dropped = Set<Int>(), unread = Map<Int, List<u8>>()
   for event in Network.recorded_events() {
     :sent(bytes) = event.kind else continue
     if event.side is :client { continue }
@@ -88,7 +89,9 @@ fn no_superseded_command_was_sent() -> Bool {
     written.extend(bytes)
     if event.port == 7000 {
       for sent in take_frames(edit written) {
-        if sent is :command(next) and next.setting == "depth" {
+        :command(next) = sent else continue
+        if dropped.has(next.id) { return false }
+        if next.setting == "depth" {
           if next.id < newest { return false }
           newest = next.id
         }
@@ -96,6 +99,7 @@ fn no_superseded_command_was_sent() -> Bool {
     } else {
       while test_peers.read_line(edit written) is some(line) {
         if line.strip_prefix("ok ")?.to_int() is some(id) { newest = max(newest, id) }
+        if line.cut_bytes(" dropped ").0.to_int() is some(id) { dropped.add(id) }
       }
     }
   }
@@ -103,16 +107,17 @@ fn no_superseded_command_was_sent() -> Bool {
   true
 }
 
-// Plays a buoy's script while the operator queues `depth 900`, and returns the operator's reply.
-fn play_beside_replacement(
+// Plays a buoy's script while the operator makes a request, and returns the operator's reply.
+fn play_beside(
+  request: Str,
+  ask_after: Duration,
   steps: List<Step>,
-  replace_after: Duration,
   react: fn(PeerEvent, edit List<u8>) -> List<Step>,
 ) -> Text {
-  outcome = always(no_superseded_command_was_sent, () => {
+  outcome = always(no_withdrawn_command_was_sent, () => {
     with_peers(2m, [], [Client { name: "argo", steps }], react, () => {
-      _ = tasks.sleep(replace_after)
-      reply = ask("queue argo depth 900")
+      _ = tasks.sleep(ask_after)
+      reply = ask(request)
       _ = tasks.sleep(8s)
       reply
     })
@@ -128,9 +133,13 @@ fn queue_first_commands() {
   expect ask("queue argo mission reload") == "ok 3"
 }
 
-fn Buoy.surface_beside_replacement(edit self, replace_after: Duration) -> Text {
+fn Buoy.surface_beside(edit self, request: Str, ask_after: Duration) -> Text {
   steps: List<Step> = [Step { after_ms: 100, action: :dial(7000) }]
-  play_beside_replacement(steps, replace_after, (event, input) => @react(event, edit input))
+  play_beside(request, ask_after, steps, (event, input) => @react(event, edit input))
+}
+
+fn Buoy.surface_beside_replacement(edit self, replace_after: Duration) -> Text {
+  @surface_beside("queue argo depth 900", replace_after)
 }
 
 // Has the buoy surface once more on a good link, and checks that it ends up with every setting.
@@ -194,29 +203,66 @@ test "a replacement that arrives while a pull waits for the disk isn't overtaken
   })
 }
 
-// The simulated socket holds 64 KB, so the server's write stalls in the middle of command 16.
+test "a command that's dropped while a pull waits for the disk isn't sent afterward" {
+  set_time_limit(120s)
+  with_server(() => {
+    queue_first_commands()
+    expect ask("queue argo ballast 2") == "ok 4"
+    set_disk_fault(:slow(200ms))
+    var buoy = Buoy { moves: [], announces_stale_id: false }
+    resume_after = each(0ms, 50ms, 200ms)
+    reply = simulate(only: [], () => buoy.surface_beside("resume argo 3", resume_after))
+
+    // Each command was applied or reported as dropped. One that was on the link may be both.
+    applied = buoy.applied.map(command => Int(command.id))
+    dropped = reply.lines()[1..].filter_map(line => line.cut(' ').0.to_int())
+    expect buoy.is_done and applied.last() == 4 and dropped.last() == 3
+    expect Set.of(applied + dropped) == Set.of([1, 2, 3, 4])
+    expect ask("list argo") == "ok 0 pending, last acknowledged 4"
+  })
+}
+
+// The simulated socket holds 64 KB, so a write stalls in the middle of command 16.
+fn queue_more_than_a_socket_holds() {
+  for n in 1..=15 {
+    expect ask("queue argo filler{n} {"x".repeat(4096)}") == "ok {n}"
+  }
+
+  expect ask("queue argo depth {"5".repeat(4096)}") == "ok 16"
+}
+
+// A buoy that acknowledges the first 15 commands, and reads nothing until the time has passed.
+fn deaf_for(ms: Int) -> List<Step> {
+  var steps: List<Step> = [
+    Step { action: :dial(7000) },
+    Step { action: :limit_reads(0, 100) },
+    Step { action: :send(hello("argo", 0)) },
+  ]
+  for id in 1..=15 {
+    steps.push(Step { action: :send(frame.encode(:acknowledge(u32(id)))) })
+  }
+
+  steps.push(Step { after_ms: ms, action: :limit_reads(1 << 20, 100) })
+  steps
+}
+
 test "a command that's stuck in a write isn't sent after its replacement was queued" {
   with_server(() => {
-    for n in 1..=15 {
-      expect ask("queue argo filler{n} {"x".repeat(4096)}") == "ok {n}"
-    }
-
-    expect ask("queue argo depth {"5".repeat(4096)}") == "ok 16"
-
-    var steps: List<Step> = [
-      Step { action: :dial(7000) },
-      Step { action: :limit_reads(0, 100) },
-      Step { action: :send(hello("argo", 0)) },
-    ]
-    for id in 1..=15 {
-      steps.push(Step { action: :send(frame.encode(:acknowledge(u32(id)))) })
-    }
-
-    steps.push(Step { after_ms: each(3000, 9000), action: :limit_reads(1 << 20, 100) })
+    queue_more_than_a_socket_holds()
 
     // The operator waits until the buoy reads again, or until the server gives up on it.
-    expect play_beside_replacement(steps, 1s, (_, _) => []) == "ok 17"
+    steps = deaf_for(each(3000, 9000))
+    expect play_beside("queue argo depth 900", 1s, steps, (_, _) => []) == "ok 17"
     expect surface("link", "argo", 15) == "17 depth 900"
+  })
+}
+
+test "a command that's stuck in a write isn't sent after a resume has dropped it" {
+  with_server(() => {
+    queue_more_than_a_socket_holds()
+    reply = play_beside("resume argo 57", 1s, deaf_for(each(3000, 9000)), (_, _) => [])
+    expect reply == "ok 1 dropped\n16 dropped depth {"5".repeat(4096)}"
+    expect surface("link", "argo", 15) == "done, closed"
   })
 }
 
