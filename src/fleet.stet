@@ -17,7 +17,14 @@ pub Fleet is state_machine.InRows {
     for buoy, queue in @queues { save((buoy, queue)) }
   }
 
-  fn restore(edit self, row: (Text, Queue)) { @queues[row.0] = row.1 }
+  fn restore(edit self, row: (Text, Queue)) {
+    claim @queues.get(row.0) == row.1
+    claim every other: Text {
+      other == row.0 or @queues.get(other) == (old @queues).get(other)
+    }
+
+    @queues[row.0] = row.1
+  }
 }
 
 // A change is written to the log, and applied again after a restart.
@@ -46,10 +53,70 @@ pub fn Fleet.apply(edit self, change: Change) -> Outcome fails Refusal {
     (old @queues).get(change.buoy) is some(before) and before.pending.has(next)
   }
 
+  // A change takes effect on the named buoy's queue, unless that queue has a reason to refuse it.
+  // The answer follows from that queue alone, so it can't give away what's in another.
+  spec was = (old @queues).get(change.buoy) else Queue.new()
+  claim if refusal_for(change.action, was) is some(reason) { fails reason } else { succeeds }
+  claim if fails { @queue_of(change.buoy) == was }
+  claim if succeeds {
+    has_taken_effect(change.action, result, was, @queue_of(change.buoy))
+  }
+
+  // An acknowledgement is never forgotten, and what it covers is no longer pending.
+  claim @queue_of(change.buoy).last_acknowledged >= was.last_acknowledged
+  claim if succeeds and change.action is :pull(applied) {
+    every waiting in @queue_of(change.buoy).pending { waiting.id > applied }
+  }
+
   edit queue = @queues.get_or_insert(change.buoy, Queue.new())
   match change.action {
     :add(setting, value) => :added(queue.add(setting, value))
     :pull(applied) => :pulled(queue.pull(applied))
     :resume_after(applied) => :resumed(queue.resume_after(applied))
+  }
+}
+
+spec fn refusal_for(action: Action, queue: Queue) -> Refusal? {
+  match action {
+    :add(_, _) if queue.last_queued == u32.max_value() => :out_of_ids
+    :add(setting, _) if not has_room_for(setting, queue) => :too_many_settings
+    :pull(applied) if applied > queue.last_sent => :unknown_id
+    :resume_after(applied) if applied <= queue.last_sent => :not_ahead
+    else => none
+  }
+}
+
+spec fn has_room_for(setting: Setting, queue: Queue) -> Bool {
+  queue.pending.size < 1000 or queue.pending.any(waiting => waiting.setting == setting)
+}
+
+// What an action that isn't refused answers, and all that it does to the queue.
+spec fn has_taken_effect(action: Action, outcome: Outcome, was: Queue, now: Queue) -> Bool {
+  match action {
+    :add(setting, value) => {
+      outcome is :added(id)
+        and id == was.last_queued + 1
+        and now.pending
+          == was.pending.filter(each => each.setting != setting) + [Command { id, setting, value }]
+        and now.last_queued == id
+        and now.last_sent == was.last_sent
+        and now.last_acknowledged == was.last_acknowledged
+    }
+    :pull(applied) => {
+      outcome is :pulled(next)
+        and next == now.pending.first()
+        and now.pending == was.pending.filter(each => each.id != applied)
+        and now.last_queued == was.last_queued
+        and now.last_sent == (next?.id else was.last_sent)
+        and now.last_acknowledged == max(was.last_acknowledged, applied)
+    }
+    :resume_after(applied) => {
+      outcome is :resumed(dropped)
+        and dropped == was.pending.filter(each => each.id <= applied)
+        and now.pending == was.pending.filter(each => each.id > applied)
+        and now.last_queued == max(was.last_queued, applied)
+        and now.last_sent == applied
+        and now.last_acknowledged == applied
+    }
   }
 }
