@@ -18,7 +18,12 @@ pub const options: listener.Options = listener.Options {
 }
 
 pub fn handle_connection(edit connection: listener.Connection, tokens: Access) {
-  serve(edit connection, tokens) catch Reason(reason) { send(edit connection, :refused(reason)) }
+  // A read may flush, but `send` leaves it nothing to write.
+  claim never uses network.io except [send, listener.Connection.fill_buffer, Access.check_buoy]
+
+  serve(edit connection, tokens) catch Reason(reason) {
+    send_last(edit connection, :refused(reason))
+  }
 }
 
 fn serve(edit connection: listener.Connection, tokens: Access) {
@@ -43,7 +48,7 @@ fn serve(edit connection: listener.Connection, tokens: Access) {
     sent_here = answer(edit connection, buoy, applied, sent_here)
   }
 
-  send(edit connection, :done)
+  send_last(edit connection, :done)
 }
 
 spec fn reports(heard: Frame, id: CommandId) -> Bool {
@@ -94,13 +99,29 @@ fn receive(edit connection: listener.Connection) -> Frame {
   }
 }
 
+// Sends the frame that ends a surfacing. It isn't a command, so it needn't wait for a turn.
+fn send_last(edit connection: listener.Connection, outgoing: Frame) {
+  proved require outgoing is not :command(_)
+
+  send(edit connection, outgoing)
+}
+
 fn send(edit connection: listener.Connection, outgoing: Frame) {
+  // The frame has left the connection's buffer by the time that this returns.
+  claim before listener.Connection.send(_, bytes) { bytes == frame.encode(outgoing) }
+  claim if succeeds { listener.Connection.send returned _ }
+  claim if succeeds {
+    after listener.Connection.send returned _ { listener.Connection.flush returned _ }
+  }
+
   connection.send(frame.encode(outgoing))
   connection.flush()  // A command that was held back could go out after it had been superseded.
 }
 
 // The listener calls this whenever a connection ends, unless handle_connection returned normally.
 pub fn send_goodbye(socket: net.Conn, reason: listener.EndReason) {
+  claim before frame.encode(outgoing) { outgoing is :refused(_) }
+
   match reason {
     :full | :draining => _ = Net.write(socket, frame.encode(:refused(:try_later)))
     :idle | :too_long | :stopped(_) | :closed | :aborted => {}

@@ -4,11 +4,14 @@ import net
 import system
 import tasks
 import server/listener
+import server/slots
 import server/state_machine
 import ./access { Access }
 import ./buoys
+import ./frame
 import ./operators
 import ./queues { Engine }
+import ./turns
 
 data Options is cli.Cli {
   buoys: net.Address,         // where buoys connect
@@ -17,6 +20,33 @@ data Options is cli.Cli {
   buoy_tokens: cli.File,      // the buoys' names and tokens
   data: cli.File,             // the folder that holds the queues
 }
+
+// Every change to a queue is made in that buoy's turn, while its slot is held.
+claim before queues.execute(turn, _) inside turns.in_turn {
+  last turns.key_of(buoy) returned _ and buoy == turn.buoy
+}
+
+claim before queues.execute(_, _) inside slots.run_when_free { true }
+
+// A command is only written while that slot is still held, and if it's what the queue last gave.
+claim before buoys.send(_, outgoing) inside slots.run_when_free, buoys.send_last {
+  if outgoing is :command(next) {
+    last queues.execute returned :pulled(some(pulled)) and pulled == next
+  }
+}
+
+// There's no other way to change a queue, or to make a frame.
+claim never uses Engine except [queues.execute, queues.queue_of, queues.run]
+claim never uses state_machine.execute except [queues.execute]
+
+claim never uses state_machine.call_all except [
+  state_machine.execute,
+  state_machine.look_up,
+  state_machine.run,
+]
+
+claim never uses slots.run_when_free except [turns.in_turn]
+claim never uses frame.encode except [buoys.send, buoys.send_goodbye]
 
 // The exit code is 2 for a bad option, 3 if the data is in use, 4 if it's damaged, and 1 for any
 // other failure.

@@ -1,12 +1,10 @@
 // How connections reach the saved queues. Each call returns once what it did is on disk.
 import error
-import server/slots
 import server/state_machine
 import ./buoy_queue { Queue, Refusal }
 import ./command { Command, CommandId, Setting, Value }
-import ./fleet { Change, Fleet, Outcome }
-
-const max_wait_for_turn = 15s
+import ./fleet { Action, Change, Fleet, Outcome }
+import ./turns { Turn, in_turn }
 
 pub shared port Engine = state_machine.Machine<Fleet, Change, Text, Outcome, Refusal, Queue>
 
@@ -27,9 +25,8 @@ pub fn run(folder: Path, serve: concurrent fn() fails error.Error) {
 fn is_addition(change: Change) -> Bool { change.action is :add(_, _) }
 
 pub fn add(buoy: Str, setting: Setting, value: Value) -> CommandId {
-  in_turn(buoy, () => {
-    :added(id) = state_machine.execute(Engine, Change { buoy, action: :add(setting, value) })
-      else panic("adding a command gives its id")
+  in_turn(buoy, turn => {
+    :added(id) = execute(turn, :add(setting, value)) else panic("adding a command gives its id")
     id
   })
 }
@@ -37,9 +34,8 @@ pub fn add(buoy: Str, setting: Setting, value: Value) -> CommandId {
 // Records the last id that the buoy applied, and passes its next command to `send`, which has to
 // write it to the socket before it returns. Returns that command's id, or none if there isn't one.
 pub fn deliver<E>(buoy: Str, applied: CommandId, send: fn(Command) fails E) -> CommandId? {
-  in_turn(buoy, () => {
-    :pulled(pulled) = state_machine.execute(Engine, Change { buoy, action: :pull(applied) })
-      else panic("a pull gives the next command")
+  in_turn(buoy, turn => {
+    :pulled(pulled) = execute(turn, :pull(applied)) else panic("a pull gives the next command")
     next = try pulled
     send(next)
     some(next.id)
@@ -48,21 +44,20 @@ pub fn deliver<E>(buoy: Str, applied: CommandId, send: fn(Command) fails E) -> C
 
 // Returns the commands that were dropped.
 pub fn resume_after(buoy: Str, applied: CommandId) -> List<Command> {
-  in_turn(buoy, () => {
-    :resumed(dropped) = state_machine.execute(Engine, Change {
-      buoy,
-      action: :resume_after(applied),
-    }) else panic("resuming gives the dropped commands")
-
+  in_turn(buoy, turn => {
+    :resumed(dropped) =
+      execute(turn, :resume_after(applied)) else panic("resuming gives the dropped commands")
     dropped
   })
 }
 
-// Only one task at a time may change a buoy's queue or send from it. A pull waits for the disk, and
-// without this its command could be superseded or acknowledged during that wait, and still be sent.
-fn in_turn<T, E>(buoy: Str, work: fn() -> T fails E) -> T {
-  slots.run_when_free("buoy {buoy}", () => 1, max_wait_for_turn, work)
-    else fail error.new(503, "the buoy's queue is busy")
+// Every change to a queue goes through here.
+fn execute(turn: Turn, action: Action) -> Outcome {
+  claim before state_machine.execute<Fleet, Change>(_, change) {
+    change.buoy == turn.buoy and change.action == action
+  }
+
+  state_machine.execute(Engine, Change { buoy: turn.buoy, action })
 }
 
 pub fn queue_of(buoy: Str) -> Queue { state_machine.look_up(Engine, buoy) }
