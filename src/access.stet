@@ -20,9 +20,21 @@ pub fn load(buoys_file: Path, operators_file: Path) -> Access {
 pub fn Access.has_buoy(self, name: Str) -> Bool { @buoys.has(name) }
 
 pub fn Access.check_operator(self, socket: net.Conn, token: Str) -> auth_throttle.Outcome<Text> {
+  claim before auth_throttle.verify_token_text(_, given, known) {
+    given == token and identical(known, @operators)
+  }
+
+  claim last auth_throttle.verify_token_text returned outcome and outcome == result
+
   auth_throttle.verify_token_text(socket, token, @operators)
 }
 
 pub fn Access.check_buoy(self, socket: net.Conn, token: Str) -> auth_throttle.Outcome<Text> {
+  claim before auth_throttle.verify_token_text(_, given, known) {
+    given == token and identical(known, @buoys)
+  }
+
+  claim last auth_throttle.verify_token_text returned outcome and outcome == result
+
   auth_throttle.verify_token_text(socket, token, @buoys)
 }

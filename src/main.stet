@@ -35,6 +35,10 @@ claim before buoys.send(_, outgoing) inside slots.run_when_free, buoys.send_last
   }
 }
 
+// Only these two reach the queues, and each claims that its caller has signed in.
+claim never uses queues.execute except [buoys.serve, operators.handle_connection]
+claim never uses queues.queue_of except [operators.handle_connection]
+
 // There's no other way to change a queue, or to make a frame.
 claim never uses Engine except [queues.execute, queues.queue_of, queues.run]
 claim never uses state_machine.execute except [queues.execute]

@@ -6,6 +6,7 @@ import server/listener
 import ./access { Access }
 import ./buoy_queue { Queue, Refusal }
 import ./command { Command, CommandId, Setting, Value }
+import ./fleet { Action }
 import ./queues
 
 const max_line_size = 8192
@@ -36,6 +37,21 @@ fn parse_request(line: [u8]) -> Request? {
 }
 
 pub fn handle_connection(edit connection: listener.Connection, tokens: Access) {
+  // Nothing is changed or listed until an operator has signed in on this connection.
+  claim before queues.execute(_, _) { last Access.check_operator returned :valid(_) }
+  claim before queues.queue_of(_) { last Access.check_operator returned :valid(_) }
+
+  // A change is the one that the latest whole line asked for, and is for a buoy that has a token.
+  claim before parse_request(line) {
+    last listener.Connection.read_line returned whole and whole == line
+  }
+
+  claim before queues.execute(turn, action) {
+    last parse_request returned some(request) and asks_for(request, turn.buoy, action)
+  }
+
+  claim before queues.execute(turn, _) { last Access.has_buoy(_, turn.buoy) returned true }
+
   connection.mark_idle()
   first_line = connection.read_line(max_line_size).utf8_lossy()
   token = first_line.strip_prefix("login ") else return connection.send("error bad_request\n")
@@ -57,7 +73,18 @@ pub fn handle_connection(edit connection: listener.Connection, tokens: Access) {
   }
 }
 
+spec fn asks_for(request: Request, buoy: Str, action: Action) -> Bool {
+  request.buoy == buoy and match request.verb {
+    :queue(setting, value) => action == :add(setting, value)
+    :resume(applied) => action == :resume_after(applied)
+    :list => false
+  }
+}
+
 fn reply_to(request: Request, tokens: Access) -> Text {
+  // A second try could queue a command twice.
+  claim queues.execute.calls.size <= 1
+
   // A command for a mistyped name would wait forever.
   if not tokens.has_buoy(request.buoy) { return "error unknown_buoy\n" }
 
@@ -72,6 +99,11 @@ fn reply_to(request: Request, tokens: Access) -> Text {
 }
 
 fn carry_out(request: Request) -> Text {
+  // A command is only confirmed once it has been saved, and with the id that it was given.
+  claim if succeeds and request.verb is :queue(_, _) {
+    last queues.execute returned :added(id) and result == "ok {id}\n"
+  }
+
   match request.verb {
     :queue(setting, value) => "ok {queues.add(request.buoy, setting, value)}\n"
     :list => listing(queues.queue_of(request.buoy))

@@ -34,6 +34,11 @@ pub fn add(buoy: Str, setting: Setting, value: Value) -> CommandId {
 // Records the last id that the buoy applied, and passes its next command to `send`, which has to
 // write it to the socket before it returns. Returns that command's id, or none if there isn't one.
 pub fn deliver<E>(buoy: Str, applied: CommandId, send: fn(Command) fails E) -> CommandId? {
+  claim before execute(turn, action) { turn.buoy == buoy and action == :pull(applied) }
+
+  // A buoy is only told that nothing is pending if its queue said so.
+  claim if succeeds { last execute returned :pulled(next) and result == next?.id }
+
   in_turn(buoy, turn => {
     :pulled(pulled) = execute(turn, :pull(applied)) else panic("a pull gives the next command")
     next = try pulled
@@ -55,6 +60,10 @@ pub fn resume_after(buoy: Str, applied: CommandId) -> List<Command> {
 fn execute(turn: Turn, action: Action) -> Outcome {
   claim before state_machine.execute<Fleet, Change>(_, change) {
     change.buoy == turn.buoy and change.action == action
+  }
+
+  claim if succeeds {
+    last state_machine.execute<Fleet, Change, Text, Outcome> returned outcome and outcome == result
   }
 
   state_machine.execute(Engine, Change { buoy: turn.buoy, action })
