@@ -141,3 +141,41 @@ test "the server doesn't start if a buoy has an operator's token" {
     expect since.exit_codes() == [2]
   })
 }
+
+// Listens on an operator's connection for a second.
+fn has_been_disconnected(operator: Str) -> Bool { write_bytes(operator, "", 1s).is_closed() }
+
+test "an operator who hasn't signed in is disconnected after a minute of silence" {
+  with_server(() => {
+    expect not write_bytes("ann", each("", "login ann-tok"), 1s).is_closed()
+    wait(56s)
+    expect not has_been_disconnected("ann")
+    wait(3s)
+    expect has_been_disconnected("ann")
+  })
+}
+
+test "an operator who has signed in is disconnected after ten minutes of silence" {
+  with_server(() => {
+    expect write_bytes("ann", "login {token_of("ann")}\n", 1s).bytes() == "ok\n"
+
+    // A request starts the time again, and one that's left unfinished isn't run.
+    wait(9m)
+    unfinished = each("", "queue argo depth 9")
+    expect write_bytes("ann", "queue argo depth 500\n{unfinished}", 1s).bytes() == "ok 1\n"
+    wait(10m - 3s)
+    expect not has_been_disconnected("ann")
+    wait(3s)
+    expect has_been_disconnected("ann")
+    expect ask("list argo") == "ok 1 pending, last acknowledged 0\n1 waiting depth 500"
+  })
+}
+
+test "a shutdown tells an operator to try later" {
+  with_server(() => {
+    expect write_bytes("ann", "login {token_of("ann")}\n", 1s).bytes() == "ok\n"
+    send_sigterm()
+    reply = write_bytes("ann", "", 1s)
+    expect reply.bytes() == "error try_later\n" and reply.is_closed()
+  })
+}

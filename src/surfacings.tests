@@ -2,7 +2,7 @@
 import fake_net
 import tasks
 import test_peers { Client, PeerEvent, Step, with_peers }
-import server/scenarios { set_disk_fault }
+import server/scenarios { set_disk_fault, write_bytes }
 import ./command { Command, CommandId }
 import ./frame
 import ./harness { acknowledge, ask, hello, surface, take_frames, with_server }
@@ -278,5 +278,62 @@ test "a buoy's old and new connections share one queue, whichever is heard first
     expect on_new == "1 rate 10" or on_new == "2 depth 500"
     expect acknowledge("new", 2) == "3 mission reload"
     expect acknowledge("old", 1) == "3 mission reload"
+  })
+}
+
+// Returns the operator's reply, and how many whole seconds it took.
+fn timed_ask(request: Str, operator: Str) -> (Text, Int) {
+  began = Clock.monotonic()
+  reply = ask(request, operator)
+  (reply, (Clock.monotonic() - began).seconds())
+}
+
+test "a stuck write holds up changes to its own queue for 5 seconds, and no other queue" {
+  with_server(() => {
+    queue_more_than_a_socket_holds()
+    link = Client { name: "argo", steps: deaf_for(60_000) }
+    outcome = with_peers(
+      2m,
+      [],
+      [link],
+      (_, _) => [],
+      () => {
+        _ = tasks.sleep(1s)
+        tasks.all(
+          () => timed_ask("queue argo depth 900", "ann"),
+          () => timed_ask("queue nemo depth 100", "bob"),
+        )
+      },
+    )
+
+    expect outcome.result == (("ok 17", 4), ("ok 1", 0))
+  })
+}
+
+// One operator's change holds the turn while the disk is slow, and the others come a second later.
+test "a change that has waited 15 seconds for its turn gets try_later, and changes nothing" {
+  with_server(() => {
+    expect ask("queue argo depth 500") == "ok 1"
+    expect surface("link", "argo", 0) == "1 depth 500"
+    set_disk_fault(:slow(18s))
+    (first, others) = tasks.all(
+      () => ask("queue argo rate 10"),
+      () => {
+        _ = tasks.sleep(1s)
+        tasks.all(
+          () => timed_ask("queue argo depth 900", "bob"),
+          () => timed_ask("resume argo 57", "cy"),
+          () => write_bytes("link", frame.encode(:acknowledge(1)), 20s).bytes(),
+        )
+      },
+    )
+
+    expect first == "ok 2"
+    expect others
+      == (("error try_later", 15), ("error try_later", 15), frame.encode(:refused(:try_later)))
+
+    set_disk_fault(:ok)
+    expect ask("list argo")
+      == "ok 2 pending, last acknowledged 0\n1 sent depth 500\n2 waiting rate 10"
   })
 }
