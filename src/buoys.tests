@@ -1,8 +1,10 @@
 // Scenes in which buoys surface and talk to the real main.
 import server/scenarios {
-  checkpoint, close, kill, power_loss, send_sigterm, set_disk_fault, start, wait, write_bytes,
+  checkpoint, close, count_writes_containing, kill, power_loss, send_sigterm, set_disk_fault, start,
+  wait, write_bytes, write_file,
 }
-import ./harness { acknowledge, ask, hello, redial, surface, transmit, with_server }
+import ./command { Command }
+import ./harness { acknowledge, ask, hello, redial, surface, token_of, transmit, with_server }
 
 with scenarios
 
@@ -184,5 +186,68 @@ test "a surfaced buoy skips what a resume drops, and its late acknowledgements s
     expect ask("queue argo s4 again") == "ok 10"
     expect acknowledge("link", 3) == "10 s4 again"
     expect acknowledge("link", 10) == "done, closed"
+  })
+}
+
+test "a buoy that's taken out of its tokens file is shut out at the next start, and keeps its queue" {
+  with_server(() => {
+    expect ask("queue argo depth 500") == "ok 1"
+    expect ask("queue argo rate 10") == "ok 2"
+    write_file("buoys.txt", "nemo 0 {token_of("nemo")}\n")
+    expect surface("link", "argo", 0) == "1 depth 500"
+    expect acknowledge("link", 1) == "2 rate 10"
+
+    if each("kill", "term") == "kill" { kill() } else { send_sigterm() }
+    start([])
+    expect surface("link", "argo", 2) == "refused bad_token, closed"
+    for request in ["queue argo rate 20", "list argo", "resume argo 57"] {
+      expect ask(request) == "error unknown_buoy"
+    }
+
+    // This start follows a snapshot that was taken without the buoy, which now has a new token.
+    expect ask("queue nemo depth 100") == "ok 1"
+    write_file("buoys.txt", "argo 0 {token_of("new")}\n")
+    start([])
+    expect surface("link", "argo", 2) == "refused bad_token, closed"
+    expect surface("link", "new", 0) == "2 rate 10"
+    expect ask("queue argo depth 900") == "ok 3"
+  })
+}
+
+test "no token is logged, saved or sent back, whether it's accepted or refused" {
+  with_server(() => {
+    since = checkpoint()
+    expect ask("queue argo depth 500") == "ok 1"
+    expect surface("link", "argo", 0) == "1 depth 500"
+    expect surface("link", "argo", 57) == "refused unknown_id, closed"
+    expect surface("link", "ann", 0) == "refused bad_token, closed"
+    expect write_bytes("stranger", "login {token_of("argo")}\n", 1s).bytes() == "error bad_token\n"
+    expect ask("login {token_of("ann")}") == "error bad_request"
+    send_sigterm()
+
+    for token in ["argo", "ann"].map(name => token_of(name)) {
+      expect since.places_reached(token).is_empty() and count_writes_containing(token) == 0
+    }
+  })
+}
+
+test "a buoy that has signed in can only acknowledge, and only what it was sent" {
+  with_server(() => {
+    expect ask("queue argo depth 500") == "ok 1"
+    expect ask("queue argo rate 10") == "ok 2"
+    expect ask("queue nemo depth 100") == "ok 1"
+    for (bytes, reason) in [
+      (hello("nemo", 0), "bad_frame"),
+      (frame.encode(:command(Command { id: 1, setting: "depth", value: "0" })), "bad_frame"),
+      (concat([frame.encode(:acknowledge(1))[..8], frame.encode(:acknowledge(1))]), "bad_frame"),
+      (frame.encode(:acknowledge(2)), "unknown_id"),
+    ] {
+      expect surface("link", "argo", 0) == "1 depth 500"
+      expect transmit("link", bytes) == "refused {reason}, closed"
+    }
+
+    expect ask("list argo")
+      == "ok 2 pending, last acknowledged 0\n1 sent depth 500\n2 waiting rate 10"
+    expect ask("list nemo") == "ok 1 pending, last acknowledged 0\n1 waiting depth 100"
   })
 }
