@@ -142,3 +142,41 @@ pub fn Queue.resume_after(edit self, applied: CommandId) -> List<Command> fails 
   @last_acknowledged = applied
   dropped
 }
+
+pub fn Queue.has_same_ids(self, other: Queue) -> Bool {
+  @last_queued == other.last_queued
+    and @last_sent == other.last_sent
+    and @last_acknowledged == other.last_acknowledged
+}
+
+// Returns a copy that has only `count` of the commands, or as many as there are from `first` on.
+pub fn Queue.part(self, first: Size, count: Size) -> Queue {
+  require first <= @pending.size
+  claim result.pending == @pending[first..].first_items(count) and result.has_same_ids(self)
+
+  Queue {
+    pending: @pending[first..].first_items(count),
+    last_queued: @last_queued,
+    last_sent: @last_sent,
+    last_acknowledged: @last_acknowledged,
+  }
+}
+
+// Puts two parts together again. Returns none if they can't have come from one queue, in this
+// order.
+pub fn join(take front: Queue, back: Queue) -> Queue? {
+  claim if result is some(joined) {
+    joined.pending == (old front).pending + back.pending and joined.has_same_ids(back)
+  }
+
+  fits = front.has_same_ids(back)
+    and front.pending.size + back.pending.size <= max_pending
+    and front.pending.all(earlier => {
+      back.pending.all(later => earlier.id < later.id and earlier.setting != later.setting)
+    })
+
+  if not fits { return none }
+
+  front.pending.extend(back.pending)
+  front
+}

@@ -9,21 +9,45 @@ import ./command { Command, CommandId, Setting, Value }
 
 pub type Fleet { queues: Map<Text, Queue> = Map() }
 
-// A snapshot is written a buoy at a time, so it needs little memory.
-pub Fleet is state_machine.InRows {
-  Row = (Text, Queue)
+// A snapshot's rows are copied as they're written and read back, and if memory is too short for
+// that the server ends. A whole queue can take 4 MB, so a long one is saved as several rows.
+const commands_per_row = 16
 
-  fn each_row(self, save: fn(take (Text, Queue))) {
-    for buoy, queue in @queues { save((buoy, queue)) }
+// Some of a queue's commands. Rows used to hold whole queues, and the version stops a build from
+// that time, which would keep only the last part of each.
+pub data Part { buoy: Text, queue: Queue }
+
+pub Part is Bytes {
+  is_saved = true
+  version = 2
+
+  fn upgrade(take whole: (Text, Queue)) -> Part { Part { buoy: whole.0, queue: whole.1 } }
+}
+
+pub Fleet is state_machine.InRows {
+  Row = Part
+
+  fn each_row(self, save: fn(take Part)) {
+    for buoy, queue in @queues {
+      // An empty queue has a row too, for its ids.
+      for first in 0..max(queue.pending.size, 1) by commands_per_row {
+        save(Part { buoy, queue: queue.part(first, commands_per_row) })
+      }
+    }
   }
 
-  fn restore(edit self, row: (Text, Queue)) {
-    claim @queues.get(row.0) == row.1
+  fn restore(edit self, row: Part) {
     claim every other: Text {
-      other == row.0 or @queues.get(other) == (old @queues).get(other)
+      other == row.buoy or @queues.get(other) == (old @queues).get(other)
     }
 
-    @queues[row.0] = row.1
+    claim @queue_of(row.buoy).pending == (old self).queue_of(row.buoy).pending + row.queue.pending
+    claim @queue_of(row.buoy).has_same_ids(row.queue)
+
+    @queues[row.buoy] = match @queues.swap_remove(row.buoy) {
+      some(earlier) => buoy_queue.join(earlier, row.queue) else panic("a snapshot's rows don't fit")
+      none => row.queue
+    }
   }
 }
 
