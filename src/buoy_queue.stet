@@ -2,9 +2,10 @@
 must only panic explicitly
 
 import bytes { Bytes }
-import ./command { Command, CommandId, Setting, Value }
+import ./command { Command, CommandId, Setting, Value, max_setting_size, max_value_size }
 
 pub const max_pending = 1000
+pub const max_bytes = max_pending * (max_setting_size + max_value_size)
 
 pub type Refusal =
   | too_many_settings
@@ -141,6 +142,13 @@ pub fn Queue.resume_after(edit self, applied: CommandId) -> List<Command> fails 
   @last_sent = applied
   @last_acknowledged = applied
   dropped
+}
+
+// The size of the pending commands' settings and values.
+pub fn Queue.byte_count(self) -> Int {
+  claim result <= max_bytes
+
+  @pending.sum(waiting => waiting.setting.size + waiting.value.size)
 }
 
 pub fn Queue.has_same_ids(self, other: Queue) -> Bool {

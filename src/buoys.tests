@@ -1,4 +1,5 @@
 // Scenes in which buoys surface and talk to the real main.
+import runtime
 import server/scenarios {
   checkpoint, close, count_writes_containing, kill, power_loss, send_sigterm, set_disk_fault, start,
   wait, write_bytes, write_file,
@@ -249,5 +250,26 @@ test "a buoy that has signed in can only acknowledge, and only what it was sent"
     expect ask("list argo")
       == "ok 2 pending, last acknowledged 0\n1 sent depth 500\n2 waiting rate 10"
     expect ask("list nemo") == "ok 1 pending, last acknowledged 0\n1 waiting depth 100"
+  })
+}
+
+// The shortage is only simulated here. test/short_memory.stet fills the built server's memory.
+test "when memory is short, nothing can be queued and buoys are still served" {
+  with_server(() => {
+    expect ask("queue argo depth 500") == "ok 1"
+    expect ask("queue argo rate 10") == "ok 2"
+
+    runtime.simulate_memory_shortage(true)
+    expect ask("queue argo depth 900") == "error try_later"
+    expect ask("queue nemo depth 100") == "error try_later"
+    expect surface("link", "argo", 0) == "1 depth 500"
+    expect acknowledge("link", 1) == "2 rate 10"
+    expect ask("list argo") == "ok 1 pending, last acknowledged 1\n2 sent rate 10"
+    expect acknowledge("link", 2) == "done, closed"
+    expect ask("resume nemo 57") == "ok 0 dropped"
+    expect surface("link", "nemo", 57) == "done, closed"
+
+    runtime.simulate_memory_shortage(false)
+    expect ask("queue argo depth 900") == "ok 3"
   })
 }

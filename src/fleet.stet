@@ -62,9 +62,20 @@ pub type Action =
 
 pub type Outcome = added(CommandId) | pulled(Command?) | resumed(dropped: List<Command>)
 
+// Asks for a copy of a buoy's queue, unless it holds more than that many bytes.
+pub data Query { buoy: Text, max_bytes: Size }
+
 pub fn new() -> Fleet { Fleet {} }
 
 pub fn Fleet.queue_of(self, buoy: Text) -> Queue { @queues.get(buoy) else Queue.new() }
+
+pub fn Fleet.look_up(self, query: Query) -> Queue? {
+  claim if result is some(copied) { copied == @queue_of(query.buoy) }
+  claim (result is none) == (@queue_of(query.buoy).byte_count() > query.max_bytes)
+
+  queue = @queues.get(query.buoy) else return Queue.new()
+  if queue.byte_count() <= query.max_bytes { queue } else { none }
+}
 
 pub fn Fleet.apply(edit self, change: Change) -> Outcome fails Refusal {
   // No other buoy's queue is touched.

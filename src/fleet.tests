@@ -52,3 +52,10 @@ test "a row from before queues were saved in parts still loads" {
   ) else panic("that's hex")
   expect restored([row]).queue_of("argo") == fleet_with(2, "500").queue_of("argo")
 }
+
+test "a queue is only copied if it fits" {
+  fleet = fleet_with(2, "500")
+  expect fleet.look_up(Query { buoy: "argo", max_bytes: 10 }) == fleet.queue_of("argo")
+  expect fleet.look_up(Query { buoy: "argo", max_bytes: 9 }) is none
+  expect fleet.look_up(Query { buoy: "stranger", max_bytes: 0 }) == Queue.new()
+}

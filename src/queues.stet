@@ -1,12 +1,17 @@
 // How connections reach the saved queues. Each call returns once what it did is on disk.
 import error
+import runtime
+import server/config
+import server/slots
 import server/state_machine
-import ./buoy_queue { Queue, Refusal }
+import ./buoy_queue { Queue, Refusal, max_bytes }
 import ./command { Command, CommandId, Setting, Value }
-import ./fleet { Action, Change, Fleet, Outcome }
+import ./fleet { Action, Change, Fleet, Outcome, Query }
 import ./turns { Turn, in_turn }
 
-pub shared port Engine = state_machine.Machine<Fleet, Change, Text, Outcome, Refusal, Queue>
+const max_wait_for_copy = 15s
+
+pub shared port Engine = state_machine.Machine<Fleet, Change, Query, Outcome, Refusal, Queue?>
 
 // Loads the queues from the folder, and keeps them there while `serve` runs.
 pub fn run(folder: Path, serve: concurrent fn() fails error.Error) {
@@ -17,7 +22,7 @@ pub fn run(folder: Path, serve: concurrent fn() fails error.Error) {
     // When memory is short, buoys can still empty their queues.
     state_machine.Config<Change> { may_grow: is_addition },
     execute: (state, change) => state.apply(change),
-    look_up: (state, buoy) => state.queue_of(buoy),
+    look_up: (state, query) => state.look_up(query),
     serve: serve,
   )
 }
@@ -63,10 +68,25 @@ fn execute(turn: Turn, action: Action) -> Outcome {
   }
 
   claim if succeeds {
-    last state_machine.execute<Fleet, Change, Text, Outcome> returned outcome and outcome == result
+    last state_machine.execute<Fleet, Change, Query, Outcome> returned outcome and outcome == result
   }
 
   state_machine.execute(Engine, Change { buoy: turn.buoy, action })
 }
 
-pub fn queue_of(buoy: Str) -> Queue { state_machine.look_up(Engine, buoy) }
+// A copy that there's no room to hand over stays with the engine, and leaves the buoys no memory.
+// So copies are made one at a time, and only if they fit.
+pub fn queue_of(buoy: Str) -> Queue {
+  copied = slots.run_when_free_by_size("copy", max_bytes, max_bytes, max_wait_for_copy, () => {
+    state_machine.look_up(Engine, Query { buoy, max_bytes: room_for_copy() })
+  }) else fail error.new(503, "other queues are being copied")
+
+  copied else fail error.new(507, "there's no room to copy the queue")
+}
+
+// The engine's copy, the caller's and the reply may all be held at once. When memory is short, the
+// runtime still lets a connection have about a 70th of the limit.
+fn room_for_copy() -> Size {
+  limit = runtime.read(:memory_limit) else return max_bytes
+  if config.has_memory_for_growth(3 * max_bytes) { max_bytes } else { limit / 256 }
+}
