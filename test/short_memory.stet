@@ -1,0 +1,45 @@
+// Fills the built server's memory with the largest queues, and checks that buoys are still served:
+// beside operators who list those queues, and after a kill.
+import exec
+import tasks
+import ./driver { ask, check, pull_all, save_tokens, start_server }
+
+fn start_short_of_memory() -> exec.Child {
+  start_server([exec.EnvVar { name: "STET_MEMORY", value: "64M" }])
+}
+
+// Tries to queue 4 MB of commands, and returns the ids of those that were accepted.
+fn fill(buoy: Str) -> List<Int> {
+  replies = ask(List.filled_by(1000, n => "queue {buoy} s{n} {"v".repeat(4096)}"))
+  replies.filter(reply => reply != "error try_later").map(reply => {
+    reply.strip_prefix("ok ")?.to_int() else panic("a command got the reply {reply}")
+  })
+}
+
+fn main() {
+  large = List.filled_by(16, n => "large{n}")
+  small = List.filled_by(50, n => "small{n}")
+  save_tokens(large + small)
+
+  first_run = start_short_of_memory()
+  check(ask(small.map(buoy => "queue {buoy} depth 500")).all(reply => reply == "ok 1"), "no room")
+  queued = large.map(buoy => fill(buoy))
+  check(queued[0].size == 1000 and queued[15].size < 1000, "memory didn't run short")
+
+  (listings, pulled) = tasks.all(
+    () => tasks.map_index(20, _ => ask(List.filled(5, Text("list large0")))),
+    () => tasks.map(small, buoy => pull_all(buoy)),
+  )
+  check(pulled.all(ids => ids == [1]), "a buoy wasn't served")
+  for replies in listings {
+    check(replies.all(reply => reply == "error try_later"), "a large listing wasn't refused")
+  }
+
+  check(ask(["list small0"]) == ["ok 0 pending, last acknowledged 1"], "a small listing failed")
+  _ = exec.stop(first_run, :kill, 10s)
+
+  second_run = start_short_of_memory()
+  check(tasks.map(large, buoy => pull_all(buoy)) == queued, "the buoys got the wrong commands")
+  check(ask(["queue small0 depth 900"]) == ["ok 2"], "emptying the queues made no room")
+  check(exec.stop(second_run, :term, 30s) is :exited(0), "the server didn't stop cleanly")
+}
