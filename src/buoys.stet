@@ -35,6 +35,11 @@ fn serve(edit connection: listener.Connection, tokens: Access) {
   claim before queues.deliver(_, id, _) { last receive returned heard and reports(heard, id) }
   claim never uses queues.Engine except [queues.deliver]
 
+  // A buoy isn't sent back down while it has a command pending.
+  claim before send(_, outgoing) {
+    if outgoing is :done { last queues.execute returned :pulled(none) }
+  }
+
   :hello(announced, token) = receive(edit connection) else fail Reason.bad_frame
   buoy = match tokens.check_buoy(connection.socket, token) {
     :valid(name) => name
@@ -44,6 +49,8 @@ fn serve(edit connection: listener.Connection, tokens: Access) {
 
   var sent_here = answer(edit connection, buoy, announced, none)
   while sent_here is not none {
+    invariant sent_here is not none or last queues.execute returned :pulled(none)
+
     :acknowledge(applied) = receive(edit connection) else fail Reason.bad_frame
     sent_here = answer(edit connection, buoy, applied, sent_here)
   }

@@ -40,8 +40,6 @@ pub fn add(buoy: Str, setting: Setting, value: Value) -> CommandId {
 // write it to the socket before it returns. Returns that command's id, or none if there isn't one.
 pub fn deliver<E>(buoy: Str, applied: CommandId, send: fn(Command) fails E) -> CommandId? {
   claim before execute(turn, action) { turn.buoy == buoy and action == :pull(applied) }
-
-  // A buoy is only told that nothing is pending if its queue said so.
   claim if succeeds { last execute returned :pulled(next) and result == next?.id }
 
   in_turn(buoy, turn => {
