@@ -52,6 +52,12 @@ pub fn handle_connection(edit connection: listener.Connection, tokens: Access) {
 
   claim before queues.execute(turn, _) { last Access.has_buoy(_, turn.buoy) returned true }
 
+  // No line is carried out twice.
+  claim never uses queues.execute except [reply_to]
+  claim before reply_to(_, _) {
+    after reply_to returned _ { listener.Connection.read_line returned _ }
+  }
+
   connection.mark_idle()
   first_line = connection.read_line(max_line_size).utf8_lossy()
   token = first_line.strip_prefix("login ") else return connection.send("error bad_request\n")
@@ -85,6 +91,11 @@ fn reply_to(request: Request, tokens: Access) -> Text {
   // A second try could queue a command twice.
   claim queues.execute.calls.size <= 1
 
+  // A command is only confirmed once it has been saved, and with the id that it was given.
+  claim if request.verb is :queue(_, _) and not result.starts_with("error ") {
+    last queues.execute returned :added(id) and result == "ok {id}\n"
+  }
+
   // A command for a mistyped name would wait forever.
   if not tokens.has_buoy(request.buoy) { return "error unknown_buoy\n" }
 
@@ -99,7 +110,6 @@ fn reply_to(request: Request, tokens: Access) -> Text {
 }
 
 fn carry_out(request: Request) -> Text {
-  // A command is only confirmed once it has been saved, and with the id that it was given.
   claim if succeeds and request.verb is :queue(_, _) {
     last queues.execute returned :added(id) and result == "ok {id}\n"
   }
