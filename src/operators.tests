@@ -1,0 +1,73 @@
+// Operators at several addresses call the real main, while a buoy's turn is taken.
+import tasks
+import test_peers { Client, Step, with_peers }
+import server/scenarios { set_disk_fault }
+import ./harness { ask, hello, token_of, with_server }
+
+with scenarios
+
+// A request on a connection of its own.
+data Call { from: Text, line: Text, hangs_up: Bool = false }
+
+// Has argo hold its turn on a slow disk, and makes the calls during that wait, 50 ms apart. Returns
+// each call's reply, which is empty if it hung up.
+fn call_while_turn_is_taken(calls: [Call]) -> List<Text> {
+  var clients: List<Client> = [
+    Client {
+      name: "argo",
+      steps: [Step { action: :dial(7000) }, Step { action: :send(hello("argo", 0)) }],
+    },
+  ]
+  for n, call in calls {
+    var steps: List<Step> = [
+      Step { action: :set_source(call.from) },
+      Step { action: :dial(8090) },
+      test_peers.send(0, "login {token_of("ann")}\n"),
+      test_peers.send(50 * (n + 1), "{call.line}\n"),
+    ]
+    if call.hangs_up { steps.push(Step { after_ms: 10, action: :close }) }
+    clients.push(Client { name: "{n}", steps })
+  }
+
+  var replies = List.filled(calls.size, Text(""))
+  set_disk_fault(:slow(1s))
+  _ = with_peers(
+    1m,
+    [],
+    clients,
+    (event, input) => {
+      if event.kind is :bytes and event.peer.to_int() is some(n) {
+        replies[n] = input.utf8_lossy().trim_prefix("ok\n").trim_end()
+      }
+
+      []
+    },
+    () => tasks.sleep(15s),
+  )
+  set_disk_fault(:ok)
+  replies
+}
+
+test "a listing shows what became of a request that got no reply" {
+  with_server(() => {
+    replies = call_while_turn_is_taken([
+      Call { from: "127.0.0.1", line: "queue argo depth 500", hangs_up: true },
+      Call { from: "127.0.0.1", line: "list argo" },
+    ])
+
+    expect replies == ["", "ok 1 pending, last acknowledged 0\n1 waiting depth 500"]
+  })
+}
+
+test "a request that got no reply doesn't replace a later one from another address" {
+  with_server(() => {
+    replies = call_while_turn_is_taken([
+      Call { from: "198.51.100.1", line: "queue argo rate 10" },
+      Call { from: "198.51.100.1", line: "queue argo depth 500", hangs_up: true },
+      Call { from: "203.0.113.7", line: "queue argo depth 900" },
+    ])
+
+    expect ask("list argo").lines()[1..] == ["1 waiting rate 10", "3 waiting depth 900"]
+    expect replies == ["ok 1", "", "ok 3"]
+  })
+}
