@@ -71,3 +71,42 @@ test "a request that got no reply doesn't replace a later one from another addre
     expect replies == ["ok 1", "", "ok 3"]
   })
 }
+
+type Place = office | ship | home
+type Errand = set_depth | set_rate | resume | list
+data Visit { from: Place, errand: Errand, hangs_up: Bool }
+
+fn Visit.call(self, buoy: Str, n: Int) -> Call {
+  line = match @errand {
+    :set_depth => "queue {buoy} depth {n}"
+    :set_rate => "queue {buoy} rate {n}"
+    :resume => "resume {buoy} {n}"
+    :list => "list {buoy}"
+  }
+
+  Call { from: "198.51.100.{Int(@from) + 1}", line, hangs_up: @hangs_up }
+}
+
+// Nemo is given the same requests as argo, each after the reply to the one before.
+test "requests that wait for a turn do what they would have done one after another" (
+  visits: [Visit; 6],
+) {
+  set_time_limit(120s)
+  with_server(() => {
+    replies = call_while_turn_is_taken(List.filled_by(visits.size, n => visits[n].call("argo", n)))
+    in_order =
+      List.filled_by(visits.size, n => { (ask(visits[n].call("nemo", n).line), ask("list nemo")) })
+
+    expect ask("list argo") == ask("list nemo")
+    for n, visit in visits {
+      if visit.hangs_up { continue }
+
+      // A listing misses no earlier change, though it may show later ones too.
+      if visit.errand is :list {
+        expect in_order[n..].any(((_, listing)) => listing == replies[n])
+      } else {
+        expect replies[n] == in_order[n].0
+      }
+    }
+  })
+}
