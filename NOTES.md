@@ -6,6 +6,7 @@
 - **When does an acknowledgement count?** Once the server has saved it, which is before it answers. If the link or the server fails first, and the buoy then announces a stale id, it gets that command again under the same id.
 - **What if a buoy announces an id above any that it was sent?** That happens if the data was lost or restored from a backup. Believing it could discard commands that the buoy has never seen, so it's refused and logged until an operator sends `resume`.
 - **Should `resume` have a limit?** It takes any id and can't be undone, so a mistyped one drops the buoy's pending commands, and 4294967295 leaves it `out_of_ids` for good.
+- **Should the rest of a batch still run once its operator has hung up?** It does, so that a script may send its lines and close its side. But a line isn't read until the one before it is answered. If that one is held up, a later request on another connection can go first, and the batch's older value then replaces it. Stopping at a hang-up would break those scripts, and wouldn't cover a link that just dies.
 
 ## Rules that must always hold
 1. A buoy never gets a command again once it has acknowledged it, even if it comes back with a stale id.
@@ -21,7 +22,7 @@
 - A connection carries each command once, so a replayed acknowledgement may get no answer.
 - A buoy may have several connections open, such as a dead one and a new one. They share its queue.
 - A command is listed as `sent` once the server has tried to send it, whether or not it arrived.
-- A buoy is disconnected after 2 minutes of silence, or when a write to it has been stuck for 5 seconds. A change to its queue waits for such a write or for another change, in no set order, and gets `try_later` after 15 seconds.
+- A buoy is disconnected after 2 minutes of silence, or when a write to it has been stuck for 5 seconds. A change or a listing waits for such a write and for earlier changes to that queue, in the order that the server read them, and gets `try_later` after 15 seconds.
 - An operator is disconnected after 10 minutes of silence, or 1 minute before signing in.
 - While the disk is full, buoys are told to try later. When memory is short, `queue` is refused and buoys are still served.
 - Within 12 MB of that shortage, `list` gets `try_later` for a queue that holds over a 256th of the memory limit. Listings are made one at a time, and one that has waited 15 seconds gets `try_later` too.

@@ -1,10 +1,10 @@
 // Keeps a queue of commands for each buoy. README.md describes the protocols.
 import cli
 import net
+import semaphore
 import system
 import tasks
 import server/listener
-import server/slots
 import server/state_machine
 import ./access { Access }
 import ./buoys
@@ -21,15 +21,15 @@ data Options is cli.Cli {
   data: cli.File,             // the folder that holds the queues
 }
 
-// Every change to a queue is made in that buoy's turn, while its slot is held.
+// Every change to a queue is made in that buoy's turn, while its permit is held.
 claim before queues.execute(turn, _) inside turns.in_turn {
-  last turns.key_of(buoy) returned _ and buoy == turn.buoy
+  last turns.Turns.handle(buoy, _) returned _ and buoy == turn.buoy
 }
 
-claim before queues.execute(_, _) inside slots.run_when_free { true }
+claim before queues.execute(_, _) inside semaphore.with_permit_from { true }
 
-// A command is only written while that slot is still held, and if it's what the queue last gave.
-claim before buoys.send(_, outgoing) inside slots.run_when_free, buoys.send_last {
+// A command is only written while that permit is still held, and if it's what the queue last gave.
+claim before buoys.send(_, outgoing) inside semaphore.with_permit_from, buoys.send_last {
   if outgoing is :command(next) {
     last queues.execute returned :pulled(some(pulled)) and pulled == next
   }
@@ -49,7 +49,7 @@ claim never uses state_machine.call_all except [
   state_machine.run,
 ]
 
-claim never uses slots.run_when_free except [turns.in_turn]
+claim never uses semaphore.with_permit_from except [turns.in_turn]
 claim never uses frame.encode except [buoys.send, buoys.send_goodbye]
 
 // The exit code is 2 for a bad option, 3 if the data is in use, 4 if it's damaged, and 1 for any

@@ -72,9 +72,12 @@ fn execute(turn: Turn, action: Action) -> Outcome {
   state_machine.execute(Engine, Change { buoy: turn.buoy, action })
 }
 
-// A copy that there's no room to hand over stays with the engine, and leaves the buoys no memory.
-// So copies are made one at a time, and only if they fit.
+// Returns a copy of the queue, once the changes that were waiting for its turn are over.
 pub fn queue_of(buoy: Str) -> Queue {
+  in_turn(buoy, _ => {})  // The turn isn't kept, or the buoy would wait for other listings.
+
+  // A copy that there's no room to hand over stays with the engine, and leaves the buoys no memory.
+  // So copies are made one at a time, and only if they fit.
   copied = slots.run_when_free_by_size("copy", max_bytes, max_bytes, max_wait_for_copy, () => {
     state_machine.look_up(Engine, Query { buoy, max_bytes: room_for_copy() })
   }) else fail error.new(503, "other queues are being copied")
