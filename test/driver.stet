@@ -67,6 +67,14 @@ pub fn ask(requests: [Text], line_count: Int = 1) -> List<Text> {
   replies
 }
 
+// Tries to queue 4 MB of commands, and returns the ids of those that were accepted.
+pub fn fill(buoy: Str) -> List<Int> {
+  replies = ask(List.filled_by(1000, n => "queue {buoy} s{n} {"v".repeat(4096)}"))
+  replies.filter(reply => reply != "error try_later").map(reply => {
+    reply.strip_prefix("ok ")?.to_int() else panic("a command got the reply {reply}")
+  })
+}
+
 fn receive(socket: net.Conn) -> Frame {
   var input = List<u8>()
   loop {

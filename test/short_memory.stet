@@ -2,18 +2,10 @@
 // beside operators who list those queues, and after a kill.
 import exec
 import tasks
-import ./driver { ask, check, pull_all, save_tokens, start_server }
+import ./driver { ask, check, fill, pull_all, save_tokens, start_server }
 
 fn start_short_of_memory() -> exec.Child {
   start_server([exec.EnvVar { name: "STET_MEMORY", value: "64M" }])
-}
-
-// Tries to queue 4 MB of commands, and returns the ids of those that were accepted.
-fn fill(buoy: Str) -> List<Int> {
-  replies = ask(List.filled_by(1000, n => "queue {buoy} s{n} {"v".repeat(4096)}"))
-  replies.filter(reply => reply != "error try_later").map(reply => {
-    reply.strip_prefix("ok ")?.to_int() else panic("a command got the reply {reply}")
-  })
 }
 
 fn main() {
