@@ -50,21 +50,48 @@ pub fn start_server(variables: List<exec.EnvVar> = []) -> exec.Child {
   server
 }
 
+unique type Operator { socket: net.Conn, lines: streams.LineReader }
+
+fn sign_in() -> Operator {
+  var operator = Operator {
+    socket: net.connect("127.0.0.1", port(1)),
+    lines: streams.LineReader.new(8192),
+  }
+
+  operator.socket.add("login {token_of("ann")}\n")
+  check(operator.next_line() == "ok", "the operator wasn't let in")
+  operator
+}
+
+fn Operator.next_line(edit self) -> Text {
+  check(@socket.next_line(edit @lines), "a reply is missing")
+  @lines.line().utf8_lossy()
+}
+
 // Signs in as an operator, and returns the first `line_count` lines of each reply.
 pub fn ask(requests: [Text], line_count: Int = 1) -> List<Text> {
-  socket = net.connect("127.0.0.1", port(1))
-  var lines = streams.LineReader.new(8192), replies = List<Text>()
-  socket.add("login {token_of("ann")}\n")
-  check(socket.next_line(edit lines) and lines.line() == "ok", "the operator wasn't let in")
+  var operator = sign_in(), replies = List<Text>()
   for request in requests {
-    socket.add("{request}\n")
-    for _ in 0..line_count {
-      check(socket.next_line(edit lines), "a reply is missing")
-      replies.push(lines.line().utf8_lossy())
-    }
+    operator.socket.add("{request}\n")
+    for _ in 0..line_count { replies.push(operator.next_line()) }
   }
 
   replies
+}
+
+// Returns the ids of the commands in the reply to a `list` or a `resume`, or none for `try_later`.
+pub fn ask_for_ids(request: Str) -> List<Int>? {
+  var operator = sign_in(), ids = List<Int>()
+  operator.socket.add("{request}\n")
+  first_line = operator.next_line()
+  if first_line == "error try_later" { return none }
+
+  count = first_line.split(' ').get(1)?.to_int() else panic("{request} got {first_line}")
+  for _ in 0..count {
+    ids.push(operator.next_line().cut(' ').0.to_int() else panic("a line has no id"))
+  }
+
+  ids
 }
 
 // Tries to queue 4 MB of commands, and returns the ids of those that were accepted.

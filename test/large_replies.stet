@@ -1,15 +1,34 @@
-// Asks the built server for its largest replies when its memory is full.
+// Asks the built server for its largest replies, under several memory limits and at each step from
+// empty to full and back. A reply has to name every command, though a listing may be refused.
 import exec
-import ./driver { ask, check, fill, save_tokens, start_server }
+import ./driver { ask_for_ids, check, fill, save_tokens, start_server }
+
+fn check_listing(buoy: Str, queued: [Int]) {
+  if ask_for_ids("list {buoy}") is some(listed) { check(listed == queued, "a listing is wrong") }
+}
+
+fn fill_and_empty(memory_limit: Literal, buoy_count: Size) {
+  buoys = List.filled_by(buoy_count, n => "buoy{n}-{memory_limit}")
+  save_tokens(buoys)
+  server = start_server([exec.EnvVar { name: "STET_MEMORY", value: "{memory_limit}" }])
+  queued = buoys.map(buoy => {
+    ids = fill(buoy)
+    check_listing(buoy, ids)
+    ids
+  })
+
+  check(queued[0].size == 1000 and queued[buoys.size - 1].size < 1000, "memory didn't run short")
+  for n, buoy in buoys {
+    check_listing(buoy, queued[n])
+    check(ask_for_ids("resume {buoy} 1000") == queued[n], "a resume's report is wrong")
+  }
+
+  check(exec.stop(server, :term, 30s) is :exited(0), "the server didn't stop cleanly")
+}
 
 fn main() {
-  buoys = List.filled_by(8, n => "buoy{n}")
-  save_tokens(buoys)
-  server = start_server([exec.EnvVar { name: "STET_MEMORY", value: "32M" }])
-  queued = buoys.map(buoy => fill(buoy))
-  check(queued[0].size == 1000 and queued[7].size < 1000, "memory didn't run short")
-
-  report = ask(["resume buoy0 1000"], 1001)
-  check(report[1000].starts_with("1000 dropped s999 "), "the report is wrong")
-  check(exec.stop(server, :term, 30s) is :exited(0), "the server didn't stop cleanly")
+  fill_and_empty("16M", 4)  // The runtime allows no lower limit.
+  fill_and_empty("24M", 6)
+  fill_and_empty("32M", 8)
+  fill_and_empty("48M", 12)
 }
