@@ -60,7 +60,8 @@ pub type Action =
   | pull(applied: CommandId)
   | resume_after(applied: CommandId)
 
-pub type Outcome = added(CommandId) | pulled(Command?) | resumed(dropped: List<Command>)
+// The dropped commands are handed over without a copy, which there may be no memory for.
+pub type Outcome = added(CommandId) | pulled(Command?) | resumed(dropped: Frozen<List<Command>>)
 
 // Asks for a copy of a buoy's queue, unless it holds more than that many bytes.
 pub data Query { buoy: Text, max_bytes: Size }
@@ -107,7 +108,7 @@ pub fn Fleet.apply(edit self, change: Change) -> Outcome fails Refusal {
   match change.action {
     :add(setting, value) => :added(queue.add(setting, value))
     :pull(applied) => :pulled(queue.pull(applied))
-    :resume_after(applied) => :resumed(queue.resume_after(applied))
+    :resume_after(applied) => :resumed(Frozen.of(queue.resume_after(applied)))
   }
 }
 

@@ -18,6 +18,7 @@ pub const options: listener.Options = listener.Options {
 
 data Request { buoy: Text, verb: Verb }
 type Verb = queue(setting: Setting, value: Value) | list | resume(applied: CommandId)
+type Reply = line(Text) | listing(Queue) | dropped(Frozen<List<Command>>)
 
 fn parse_request(line: [u8]) -> Request? {
   text = try line.utf8()
@@ -74,7 +75,7 @@ pub fn handle_connection(edit connection: listener.Connection, tokens: Access) {
     // A bad line closes the connection, since the client may be speaking some other protocol.
     request = parse_request(connection.read_line(max_line_size))
       else return connection.send("error bad_request\n")
-    connection.send(reply_to(request, tokens))
+    send_reply(edit connection, reply_to(request, tokens))
     connection.flush()  // The next request may have to wait for the disk.
   }
 }
@@ -87,51 +88,61 @@ spec fn asks_for(request: Request, buoy: Str, action: Action) -> Bool {
   }
 }
 
-fn reply_to(request: Request, tokens: Access) -> Text {
+spec fn is_error(reply: Reply) -> Bool { reply is :line(text) and text.starts_with("error ") }
+
+fn reply_to(request: Request, tokens: Access) -> Reply {
   // A second try could queue a command twice.
   claim queues.execute.calls.size <= 1
 
   // A command is only confirmed once it has been saved, and with the id that it was given.
-  claim if request.verb is :queue(_, _) and not result.starts_with("error ") {
-    last queues.execute returned :added(id) and result == "ok {id}\n"
+  claim if request.verb is :queue(_, _) and not is_error(result) {
+    last queues.execute returned :added(id) and result == :line("ok {id}\n")
   }
 
   // A command for a mistyped name would wait forever.
-  if not tokens.has_buoy(request.buoy) { return "error unknown_buoy\n" }
+  if not tokens.has_buoy(request.buoy) { return :line("error unknown_buoy\n") }
 
   carry_out(request) catch e {
     match e {
-      Refusal(refusal) => "error {refusal.name}\n"
+      Refusal(refusal) => :line("error {refusal.name}\n")
       error.Error(failure) => {
-        if failure.had_no_effect() { "error try_later\n" } else { "error outcome_unknown\n" }
+        :line(if failure.had_no_effect() { "error try_later\n" } else { "error outcome_unknown\n" })
       }
     }
   }
 }
 
-fn carry_out(request: Request) -> Text {
+fn carry_out(request: Request) -> Reply {
   claim if succeeds and request.verb is :queue(_, _) {
-    last queues.execute returned :added(id) and result == "ok {id}\n"
+    last queues.execute returned :added(id) and result == :line("ok {id}\n")
   }
 
   match request.verb {
-    :queue(setting, value) => "ok {queues.add(request.buoy, setting, value)}\n"
-    :list => listing(queues.queue_of(request.buoy))
-    :resume(applied) => {
-      dropped = queues.resume_after(request.buoy, applied)
-      "ok {dropped.size} dropped\n" + dropped.map(each => line_for(each, "dropped")).join("")
-    }
+    :queue(setting, value) => :line("ok {queues.add(request.buoy, setting, value)}\n")
+    :list => :listing(queues.queue_of(request.buoy))
+    :resume(applied) => :dropped(queues.resume_after(request.buoy, applied))
   }
 }
 
-fn listing(queue: Queue) -> Text {
-  var lines = "ok {queue.pending.size} pending, last acknowledged {queue.last_acknowledged}\n"
-  for waiting in queue.pending {
-    status = if waiting.id == queue.last_sent { "sent" } else { "waiting" }
-    lines.add(line_for(waiting, status))
+// A reply can take 4 MB, so it's sent a line at a time. If there were no memory to build it whole,
+// the operator would never learn which commands were dropped.
+fn send_reply(edit connection: listener.Connection, reply: Reply) {
+  match reply {
+    :line(text) => connection.send(text)
+    :listing(queue) => {
+      connection.send(
+        "ok {queue.pending.size} pending, last acknowledged {queue.last_acknowledged}\n"
+      )
+      for waiting in queue.pending {
+        status = if waiting.id == queue.last_sent { "sent" } else { "waiting" }
+        connection.send(line_for(waiting, status))
+      }
+    }
+    :dropped(commands) => {
+      connection.send("ok {commands.size} dropped\n")
+      for dropped in commands { connection.send(line_for(dropped, "dropped")) }
+    }
   }
-
-  lines
 }
 
 fn line_for(listed: Command, status: Str) -> Text {

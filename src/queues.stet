@@ -51,7 +51,7 @@ pub fn deliver<E>(buoy: Str, applied: CommandId, send: fn(Command) fails E) -> C
 }
 
 // Returns the commands that were dropped.
-pub fn resume_after(buoy: Str, applied: CommandId) -> List<Command> {
+pub fn resume_after(buoy: Str, applied: CommandId) -> Frozen<List<Command>> {
   in_turn(buoy, turn => {
     :resumed(dropped) =
       execute(turn, :resume_after(applied)) else panic("resuming gives the dropped commands")
@@ -85,8 +85,8 @@ pub fn queue_of(buoy: Str) -> Queue {
   copied else fail error.new(507, "there's no room to copy the queue")
 }
 
-// The engine's copy, the caller's and the reply may all be held at once. When memory is short, the
-// runtime still lets a connection have about a 70th of the limit.
+// The engine's copy and the caller's may be held at once, and this leaves room for a third. When
+// memory is short, the runtime still lets a connection have about a 70th of the limit.
 fn room_for_copy() -> Size {
   limit = runtime.read(:memory_limit) else return max_bytes
   if config.has_memory_for_growth(3 * max_bytes) { max_bytes } else { limit / 256 }
