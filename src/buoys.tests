@@ -273,3 +273,17 @@ test "when memory is short, nothing can be queued and buoys are still served" {
     expect ask("queue argo depth 900") == "ok 3"
   })
 }
+
+// This id's last three bytes and the token's first letter make up the number that marks STUN.
+test "a buoy is served even if its hello looks like the start of another protocol" {
+  with_server(() => {
+    send_sigterm()
+    write_file("buoys.txt", "argo 0 {token_of("Bravo")}\n")
+    start([])
+    expect ask("resume argo 2167459") == "ok 0 dropped"
+    expect ask("queue argo depth 500") == "ok 2167460"
+    expect surface("link", "Bravo", 2_167_459) == "2167460 depth 500"
+    expect ask("queue argo rate 10") == "ok 2167461"
+    expect surface("link", "Bravo", 2_167_460) == "2167461 rate 10"
+  })
+}
