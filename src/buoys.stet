@@ -11,6 +11,8 @@ import ./queues
 
 pub const options: listener.Options = listener.Options {
   files_per_connection: 0,
+  // Otherwise a hello that looks like STUN is dropped. A browser's request is a bad frame anyway.
+  http: true,
   idle_timeout: 2m,
   // A write holds the buoy's turn. It only waits if the buoy acknowledges what it hasn't read.
   write_timeout: 5s,

@@ -112,6 +112,7 @@ test "a wrong token, a wrong frame or an id that was never sent is refused, and 
       (hello("argo", 1), "unknown_id"),
       (frame.encode(:acknowledge(1)), "bad_frame"),
       (concat([hello("argo", 0)[..9], hello("argo", 0)]), "bad_frame"),
+      (concat(["POST / HTTP/1.1\r\nHost: buoys\r\n\r\n", hello("argo", 0)]), "bad_frame"),
     ] {
       redial("link")
       expect transmit("link", bytes) == "refused {reason}, closed"
