@@ -109,6 +109,27 @@ test "whatever fails, a replacement is saved whole or not at all, and a confirme
   })
 }
 
+test "a resume that goes too far is refused, changes nothing and leaves the connection open" {
+  with_server(() => {
+    expect write_bytes("ann", "login {token_of("ann")}\n", 1s).bytes() == "ok\n"
+    for (request, reply) in [
+      ("queue argo depth 500", "ok 1"),
+      ("resume argo 4294967295", "error too_far"),
+      ("resume argo 1000002", "error too_far"),
+      ("resume nemo 1000001", "error too_far"),
+      ("list argo", "ok 1 pending, last acknowledged 0\n1 waiting depth 500"),
+    ] {
+      expect write_bytes("ann", "{request}\n", 1s).bytes().utf8_lossy() == "{reply}\n"
+    }
+
+    // The refused requests are in the log, and are refused again as it's replayed.
+    power_loss()
+    start([])
+    expect ask("queue argo rate 10") == "ok 2"
+    expect ask("resume nemo 1000000") == "ok 0 dropped"
+  })
+}
+
 test "only an operator's token can queue a command" {
   with_server(() => {
     for (first_line, answer) in [
