@@ -43,6 +43,9 @@ pub type Queue {
       and @last_queued >= old @last_queued
   }
 
+  // No one change can use up a buoy's ids, since there's no way to get them back.
+  claim every method { @last_queued <= old @last_queued + 1_000_000 }
+
   // A command that has left the queue never comes back, and one that stays never changes.
   claim every method {
     every waiting in @pending { (old @pending).has(waiting) or waiting.id > old @last_queued }
