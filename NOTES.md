@@ -5,7 +5,6 @@
 - **What about a command that's already on the link when its replacement is queued?** It can't be called back, so the buoy may apply it. It's never sent again, and the replacement follows it.
 - **When does an acknowledgement count?** Once the server has saved it, which is before it answers. If the link or the server fails first, and the buoy then announces a stale id, it gets that command again under the same id.
 - **What if a buoy announces an id above any that it was sent?** That happens if the data was lost or restored from a backup. Believing it could discard commands that the buoy has never seen, so it's refused and logged until an operator sends `resume`.
-- **Should `resume` have a limit?** It takes any id and can't be undone, so a mistyped one drops the buoy's pending commands, and 4294967295 leaves it `out_of_ids` for good. A buoy with erased memory could announce that very id, and the log would pass it on to the operator. The only way out is a new name in the tokens file. A limit on the jump would stop that, but could refuse a real one after the data is lost.
 - **Should ids jump ahead after a restore from a backup?** They don't, so the ids that were used since the backup are used again. A buoy that announces its true id is refused, as above. But one that announces a stale id is sent a new command under an id that it has already applied. It acknowledges that without applying it, and nobody is told. Until that's decided, `resume` each buoy well past its last id after a restore.
 - **Should a buoy's connections be limited?** They aren't, so anyone with one buoy's token can hold every connection on the buoys' port, and the other buoys get `try_later`. The listener keeps half of them from any one Internet address, but not from a tunnel's. The cure is to take the token out and restart. A limit would have to close a buoy's oldest connection, since that may be a dead one.
 - **Should the rest of a batch still run once its operator has hung up?** It does, so that a script may send its lines and close its side. But a line isn't read until the one before it is answered. If that one is held up, a later request on another connection can go first, and the batch's older value then replaces it. Stopping at a hang-up would break those scripts, and wouldn't cover a link that just dies.
@@ -17,6 +16,7 @@
 4. A buoy gets its own commands and no others, in the order that I queued them, and an id never stands for two commands.
 5. Decoding an encoded frame gives back the same record.
 6. A frame that arrives cut short changes no queue.
+7. One `resume` never moves a buoy's highest id by more than 1,000,000.
 
 ## Other rules
 - A replacement joins the back of the queue, and doesn't take the old command's place.

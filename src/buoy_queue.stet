@@ -6,12 +6,14 @@ import ./command { Command, CommandId, Setting, Value, max_setting_size, max_val
 
 pub const max_pending = 1000
 pub const max_bytes = max_pending * (max_setting_size + max_value_size)
+const max_jump = 1_000_000
 
 pub type Refusal =
   | too_many_settings
   | out_of_ids
   | unknown_id  // The buoy reported an id that's higher than any that it was sent.
   | not_ahead   // There's no need to resume, since the buoy may report that id already.
+  | too_far     // Resuming would skip more than `max_jump` ids.
 
 pub type Queue {
   pub readonly pending: List<Command> = [],
@@ -115,7 +117,7 @@ pub fn Queue.pull(edit self, applied: CommandId) -> Command? fails Refusal {
 // restore from a backup. Drops and returns the pending commands with those ids, since the buoy may
 // have applied them, and would ignore them if it hadn't.
 pub fn Queue.resume_after(edit self, applied: CommandId) -> List<Command> fails Refusal {
-  claim succeeds == (applied > old @last_sent)
+  claim succeeds == (old @last_sent < applied <= old @last_queued + 1_000_000)
   claim if fails { self == old self }
   claim if succeeds { @last_acknowledged == applied }
   claim if succeeds {
@@ -139,6 +141,8 @@ pub fn Queue.resume_after(edit self, applied: CommandId) -> List<Command> fails 
   }
 
   if applied <= @last_sent { fail Refusal.not_ahead }
+  if Int(applied) - @last_queued > max_jump { fail Refusal.too_far }
+
   dropped = @pending.filter(waiting => waiting.id <= applied)
   @pending.retain(waiting => waiting.id > applied)
   @last_queued = max(@last_queued, applied)

@@ -58,9 +58,9 @@ test "resuming keeps the commands that the buoy can't have applied" {
 }
 
 test "resuming far ahead drops everything, and skips only the ids that the buoy has used" {
-  var queue = Queue.new()
+  var queue = Queue { last_queued: 4_294_000_000 }
   _ = queue.add("depth", "500")
-  expect queue.resume_after(4_294_967_294).map(dropped => dropped.id) == [1]
+  expect queue.resume_after(4_294_967_294).map(dropped => dropped.id) == [4_294_000_001]
   expect queue.ids().is_empty()
   expect queue.add("depth", "900") == 4_294_967_295
   expect queue.pull(4_294_967_294)?.id == 4_294_967_295
@@ -69,7 +69,7 @@ test "resuming far ahead drops everything, and skips only the ids that the buoy 
 // With so few settings and ids, random steps often meet.
 type Topic = depth | rate | mission
 type SmallId = u32 where it <= 12
-type Step = add(Topic) | pull(SmallId) | acknowledge_last | resume(SmallId)
+type Step = add(Topic) | pull(SmallId) | acknowledge_last | resume(SmallId) | jump(SmallId)
 
 // The spec's rules, on a history from which nothing is ever removed. `reported` has the ids that
 // the buoy is known to have applied, by its own word or an operator's.
@@ -116,6 +116,11 @@ fn resume_both(edit queue: Queue, edit model: Model, applied: CommandId) {
     return
   }
 
+  if applied >= model.unused_id() + 1_000_000 {
+    expect queue.resume_after(applied) fails :too_far
+    return
+  }
+
   was_pending = model.pending()
   model.reported.push(applied)
   expect queue.resume_after(applied) == was_pending.filter(each => not model.pending().has(each))
@@ -129,6 +134,8 @@ test "a queue agrees with a plain history" (steps: List<Step>) {
       :pull(applied) => pull_from_both(edit queue, edit model, applied)
       :acknowledge_last => pull_from_both(edit queue, edit model, highest(model.sent))
       :resume(applied) => resume_both(edit queue, edit model, applied)
+      // This lands on either side of the limit.
+      :jump(extra) => resume_both(edit queue, edit model, model.unused_id() + 999_994 + extra)
     }
 
     expect queue.pending == model.pending()

@@ -281,7 +281,8 @@ test "a buoy is served even if its hello looks like the start of another protoco
     send_sigterm()
     write_file("buoys.txt", "argo 0 {token_of("Bravo")}\n")
     start([])
-    expect ask("resume argo 2167459") == "ok 0 dropped"
+    for id in [1_000_000, 2_000_000, 2_167_459] { expect ask("resume argo {id}") == "ok 0 dropped" }
+
     expect ask("queue argo depth 500") == "ok 2167460"
     expect surface("link", "Bravo", 2_167_459) == "2167460 depth 500"
     expect ask("queue argo rate 10") == "ok 2167461"

@@ -118,6 +118,7 @@ spec fn refusal_for(action: Action, queue: Queue) -> Refusal? {
     :add(setting, _) if not has_room_for(setting, queue) => :too_many_settings
     :pull(applied) if applied > queue.last_sent => :unknown_id
     :resume_after(applied) if applied <= queue.last_sent => :not_ahead
+    :resume_after(applied) if applied > queue.last_queued + 1_000_000 => :too_far
     else => none
   }
 }

@@ -53,6 +53,15 @@ test "a row from before queues were saved in parts still loads" {
   expect restored([row]).queue_of("argo") == fleet_with(2, "500").queue_of("argo")
 }
 
+test "a queue that was resumed to the last id, before that was refused, keeps its ids" {
+  row = codec.from_hex(
+    "830000de41674c02446172676f84794eb06f28e483e61bffffffff1bffffffff1bffffffff60"
+  ) else panic("that's hex")
+  var fleet = restored([row])
+  expect fleet.queue_of("argo").last_acknowledged == 4_294_967_295
+  expect fleet.apply(Change { buoy: "argo", action: :add("depth", "500") }) fails :out_of_ids
+}
+
 test "a queue is only copied if it fits" {
   fleet = fleet_with(2, "500")
   expect fleet.look_up(Query { buoy: "argo", max_bytes: 10 }) == fleet.queue_of("argo")

@@ -122,6 +122,8 @@ test "a resume that goes too far is refused, changes nothing and leaves the conn
       expect write_bytes("ann", "{request}\n", 1s).bytes().utf8_lossy() == "{reply}\n"
     }
 
+    close("ann")
+
     // The refused requests are in the log, and are refused again as it's replayed.
     power_loss()
     start([])
