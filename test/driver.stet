@@ -102,7 +102,7 @@ pub fn fill(buoy: Str) -> List<Int> {
   })
 }
 
-fn receive(socket: net.Conn) -> Frame {
+pub fn receive(socket: net.Conn) -> Frame {
   var input = List<u8>()
   loop {
     if frame.decode(input) is :whole(heard, _) { return heard }
@@ -110,10 +110,16 @@ fn receive(socket: net.Conn) -> Frame {
   }
 }
 
-// Announces id 0, acknowledges everything, and returns the ids that came.
-pub fn pull_all(buoy: Str) -> List<Int> {
+// Announces id 0 on a new connection.
+pub fn say_hello(buoy: Str) -> net.Conn {
   socket = net.connect("127.0.0.1", port(0))
   socket.add(frame.encode(:hello(0, token_of(buoy))))
+  socket
+}
+
+// Announces id 0, acknowledges everything, and returns the ids that came.
+pub fn pull_all(buoy: Str) -> List<Int> {
+  socket = say_hello(buoy)
   var ids = List<Int>()
   loop {
     heard = receive(socket)

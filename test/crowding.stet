@@ -1,0 +1,42 @@
+// Has one buoy say hello to the built server on more connections than its port can hold, and close
+// none. Another buoy has to be served all the while.
+import exec
+import tasks
+import ./driver { ask, check, pull_all, receive, save_tokens, say_hello, start_server }
+
+// Under this limit the port holds about 200 connections.
+fn start_small_server() -> exec.Child {
+  start_server([exec.EnvVar { name: "STET_MEMORY", value: "16M" }])
+}
+
+fn check_nemo_is_served(id: Int) {
+  check(ask(["queue nemo rate 10"]) == ["ok {id}"], "nemo's command wasn't queued")
+  check(pull_all("nemo") == [id], "nemo wasn't served")
+}
+
+fn main() {
+  save_tokens(["argo", "nemo"])
+  server = start_small_server()
+  check(ask(["queue argo depth 500"]) == ["ok 1"], "argo's command wasn't queued")
+
+  answered = List.filled_by(400, _ => {
+    socket = say_hello("argo")
+    check(receive(socket) is :command(_), "argo wasn't served")
+    socket
+  })
+
+  check_nemo_is_served(1)
+  for socket in answered[..396] { check(socket.next() is none, "a closed connection got more") }
+
+  // These don't wait for an answer, so they come faster than the disk can sync.
+  (unanswered, _) = tasks.all(
+    () => List.filled_by(400, _ => say_hello("argo")),
+    () => {
+      for id in 2..12 { check_nemo_is_served(id) }
+    },
+  )
+
+  check(receive(unanswered[399]) is :command(_), "argo's last hello wasn't served")
+  check(pull_all("argo") == [1], "argo lost its command")
+  check(exec.stop(server, :term, 30s) is :exited(0), "the server didn't stop cleanly")
+}
