@@ -6,7 +6,6 @@
 - **When does an acknowledgement count?** Once the server has saved it, which is before it answers. If the link or the server fails first, and the buoy then announces a stale id, it gets that command again under the same id.
 - **What if a buoy announces an id above any that it was sent?** That happens if the data was lost or restored from a backup. Believing it could discard commands that the buoy has never seen, so it's refused and logged until an operator sends `resume`.
 - **Should ids jump ahead after a restore from a backup?** They don't, so the ids that were used since the backup are used again. A buoy that announces its true id is refused, as above. But one that announces a stale id is sent a new command under an id that it has already applied. It acknowledges that without applying it, and nobody is told. Until that's decided, `resume` each buoy well past its last id after a restore.
-- **Should a buoy's connections be limited?** They aren't, so anyone with one buoy's token can hold every connection on the buoys' port, and the other buoys get `try_later`. The listener keeps half of them from any one Internet address, but not from a tunnel's. The cure is to take the token out and restart. A limit would have to close a buoy's oldest connection, since that may be a dead one.
 - **Should the rest of a batch still run once its operator has hung up?** It does, so that a script may send its lines and close its side. But a line isn't read until the one before it is answered. If that one is held up, a later request on another connection can go first, and the batch's older value then replaces it. Stopping at a hang-up would break those scripts, and wouldn't cover a link that just dies.
 
 ## Rules that must always hold
@@ -17,12 +16,14 @@
 5. Decoding an encoded frame gives back the same record.
 6. A frame that arrives cut short changes no queue.
 7. One `resume` never moves a buoy's highest id by more than 1,000,000.
+8. A buoy never keeps more than four signed-in connections, and closing one loses no command and disturbs no other buoy.
 
 ## Other rules
 - A replacement joins the back of the queue, and doesn't take the old command's place.
 - Queuing the same value twice makes two commands, so that a mission can be reloaded again. An operator who retries may therefore have a command applied twice.
 - A connection carries each command once, so a replayed acknowledgement may get no answer.
-- A buoy may have several connections open, such as a dead one and a new one. They share its queue.
+- A buoy's connections share its queue. When one is closed for a fifth, a hello or an acknowledgement that was being saved still counts, and one that was waiting for the buoy's turn doesn't.
+- A connection that hangs up while it waits for the disk or the buoy's turn counts toward the four until that wait is over.
 - A command is listed as `sent` once the server has tried to send it, whether or not it arrived.
 - A buoy is disconnected after 2 minutes of silence, or when a write to it has been stuck for 5 seconds. A change or a listing waits for such a write and for earlier changes to that queue, in the order that the server read them, and gets `try_later` after 15 seconds.
 - An operator is disconnected after 10 minutes of silence, or 1 minute before signing in.

@@ -8,6 +8,7 @@ import ./buoy_queue { Refusal }
 import ./command { CommandId }
 import ./frame { Frame, Reason }
 import ./queues
+import ./seats
 
 pub const options: listener.Options = listener.Options {
   files_per_connection: 0,
@@ -21,7 +22,12 @@ pub const options: listener.Options = listener.Options {
 
 pub fn handle_connection(edit connection: listener.Connection, tokens: Access) {
   // A read may flush, but `send` leaves it nothing to write.
-  claim never uses network.io except [send, listener.Connection.fill_buffer, Access.check_buoy]
+  claim never uses network.io except [
+    send,
+    listener.Connection.fill_buffer,
+    Access.check_buoy,
+    seats.Seats.sit,
+  ]
 
   serve(edit connection, tokens) catch Reason(reason) {
     send_last(edit connection, :refused(reason))
@@ -37,6 +43,11 @@ fn serve(edit connection: listener.Connection, tokens: Access) {
   claim before queues.deliver(_, id, _) { last receive returned heard and reports(heard, id) }
   claim never uses queues.Engine except [queues.deliver]
 
+  // A connection only takes a seat of the buoy that it signed in as, so it can displace no other.
+  claim before seats.Seats.sit(name, _) {
+    last Access.check_buoy returned :valid(signed_in) and signed_in == name
+  }
+
   // A buoy isn't sent back down while it has a command pending.
   claim before send(_, outgoing) {
     if outgoing is :done { last queues.execute returned :pulled(none) }
@@ -49,6 +60,10 @@ fn serve(edit connection: listener.Connection, tokens: Access) {
     :try_later => fail Reason.try_later
   }
 
+  seats.while_seated(buoy, connection.socket, () => hand_out(edit connection, buoy, announced))
+}
+
+fn hand_out(edit connection: listener.Connection, buoy: Str, announced: CommandId) {
   var sent_here = answer(edit connection, buoy, announced, none)
   while sent_here is not none {
     invariant sent_here is not none or last queues.execute returned :pulled(none)

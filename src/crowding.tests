@@ -60,8 +60,9 @@ fn Model.end(edit self, place: Place, ending: Ending) {
     :hang_up => close(link)
     :bad_frame => expect transmit(link, frame.encode(:done)) == "refused bad_frame, closed"
     :finish => {
-      // The command was sent on this link or, as here, on another.
       expect acknowledge(link, @pending_id) == "done, closed"
+
+      // Any of its links can acknowledge the next command, once one of them has been sent it.
       @pending_id += 1
       expect ask("queue {@name} depth 500") == "ok {@pending_id}"
       expect surface("{link} again", @name, 0) == "{@pending_id} depth 500"
@@ -158,7 +159,10 @@ test "a closed connection's further frames aren't acted on, even if they had alr
     expect ask("queue argo rate 10") == "ok 2"
     expect surface("old", "argo", 0) == "1 depth 500"
     set_disk_fault(:slow(2s))
-    both = concat([frame.encode(:acknowledge(1)), frame.encode(:acknowledge(2))])
+
+    // The first is being saved as the connection is closed. A replayed one needs no answer.
+    first: u32 = each(0, 1)
+    both = concat([frame.encode(:acknowledge(first)), frame.encode(:acknowledge(first + 1))])
     expect state_after("old", both) == "open"
     for n in 0..4 {
       redial("new {n}")
@@ -167,6 +171,7 @@ test "a closed connection's further frames aren't acted on, even if they had alr
 
     expect state_after("old") == "closed"
     wait(15s)
-    expect ask("list argo") == "ok 1 pending, last acknowledged 1\n2 sent rate 10"
+    expect ask("list argo").lines()[0] == "ok {2 - first} pending, last acknowledged {first}"
+    expect transmit("new 3", []) == if first == 0 { "1 depth 500" } else { "2 rate 10" }
   })
 }

@@ -11,6 +11,7 @@ import ./buoys
 import ./frame
 import ./operators
 import ./queues { Engine }
+import ./seats
 import ./turns
 
 data Options is cli.Cli {
@@ -34,6 +35,9 @@ claim before buoys.send(_, outgoing) inside semaphore.with_permit_from, buoys.se
     last queues.execute returned :pulled(some(pulled)) and pulled == next
   }
 }
+
+// A buoy's connection is only served while it's counted toward that buoy's limit.
+claim before queues.deliver(_, _, _) inside seats.while_seated { true }
 
 // Only these two reach the queues, and each claims that its caller has signed in.
 claim never uses queues.execute except [buoys.serve, operators.handle_connection]

@@ -266,6 +266,25 @@ test "a command that's stuck in a write isn't sent after a resume has dropped it
   })
 }
 
+test "closing a connection that's stuck in a write frees the turn, and loses no command" {
+  with_server(() => {
+    queue_more_than_a_socket_holds()
+    link = Client { name: "argo", steps: deaf_for(60_000) }
+    outcome = with_peers(
+      2m,
+      [],
+      [link],
+      (_, _) => [],
+      () => {
+        _ = tasks.sleep(1s)
+        tasks.map_index(4, n => surface("new {n}", "argo", 0))
+      },
+    )
+
+    expect outcome.result == List.filled(4, Text("16 depth {"5".repeat(4096)}"))
+  })
+}
+
 test "a buoy's old and new connections share one queue, whichever is heard first" {
   with_server(() => {
     queue_first_commands()
