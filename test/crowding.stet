@@ -2,6 +2,7 @@
 // none. Another buoy has to be served all the while.
 import exec
 import tasks
+import ../src/frame
 import ./driver { ask, check, pull_all, receive, save_tokens, say_hello, start_server }
 
 // Under this limit the port holds about 200 connections.
@@ -36,7 +37,10 @@ fn main() {
     },
   )
 
-  check(receive(unanswered[399]) is :command(_), "argo's last hello wasn't served")
+  // The server may read those hellos in any order, and the last four that it reads stay.
+  heard = unanswered.filter_map(socket => socket.next())
+  check(heard.size >= 4, "argo's last hellos weren't served")
+  check(heard.all(bytes => frame.decode(bytes) is :whole(:command(_), _)), "argo was refused")
   check(pull_all("argo") == [1], "argo lost its command")
   check(exec.stop(server, :term, 30s) is :exited(0), "the server didn't stop cleanly")
 }
