@@ -17,6 +17,7 @@
 6. A frame that arrives cut short changes no queue.
 7. One `resume` never moves a buoy's highest id by more than 1,000,000.
 8. A buoy never keeps more than four signed-in connections, and closing one loses no command and disturbs no other buoy.
+9. A request that's answered `error try_later` has changed nothing.
 
 ## Other rules
 - A replacement joins the back of the queue, and doesn't take the old command's place.
@@ -27,6 +28,7 @@
 - A command is listed as `sent` once the server has tried to send it, whether or not it arrived.
 - A buoy is disconnected after 2 minutes of silence, or when a write to it has been stuck for 5 seconds. A change or a listing waits for such a write and for earlier changes to that queue, in the order that the server read them, and gets `try_later` after 15 seconds.
 - An operator is disconnected after 10 minutes of silence, or 1 minute before signing in.
+- At a shutdown, an operator's connection gets `error try_later` as it's closed, after any reply that was due. That's the answer to the next line, if one was sent.
 - While the disk is full, buoys are told to try later. When memory is short, `queue` is refused and buoys are still served.
 - Within 12 MB of that shortage, `list` gets `try_later` for a queue that holds over a 256th of the memory limit. Listings are made one at a time, and one that has waited 15 seconds gets `try_later` too.
 - The tokens files are read at startup. Taking a buoy out of its file keeps its queue. The server won't start if a buoy and an operator share a token.

@@ -109,6 +109,49 @@ test "whatever fails, a replacement is saved whole or not at all, and a confirme
   })
 }
 
+test "whatever fails, a resume that gets try_later has changed nothing, and a confirmed one is kept" {
+  with_server(() => {
+    expect ask("queue argo depth 500") == "ok 1"
+    reply = simulate(() => ask("resume argo 57"))
+
+    listing = ask("list argo")
+    if listing == "ok 0 pending, last acknowledged 57" {
+      expect reply != "error try_later"
+    } else {
+      expect listing == "ok 1 pending, last acknowledged 0\n1 waiting depth 500"
+      expect not reply.starts_with("ok")
+    }
+  })
+}
+
+// Bob's request waits for the turn that Ann's holds.
+test "a shutdown answers outcome_unknown to a change that's being saved, and try_later to the next" {
+  with_server(() => {
+    (request, listing) = each(
+      ("queue argo depth 50", "ok 1 pending, last acknowledged 0\n1 waiting depth 50"),
+      ("resume argo 57", "ok 0 pending, last acknowledged 57"),
+    )
+
+    set_disk_fault(:slow(10s))
+    (to_ann, to_bob, _) = tasks.all(
+      () => ask(request),
+      () => {
+        _ = tasks.sleep(500ms)
+        ask("resume argo 99", "bob")
+      },
+      () => {
+        _ = tasks.sleep(1s)
+        send_sigterm()
+      },
+    )
+
+    expect to_ann.lines()[0] == "error outcome_unknown" and to_bob.lines()[0] == "error try_later"
+    set_disk_fault(:ok)
+    start([])
+    expect ask("list argo") == listing
+  })
+}
+
 test "a resume that goes too far is refused, changes nothing and leaves the connection open" {
   with_server(() => {
     expect write_bytes("ann", "login {token_of("ann")}\n", 1s).bytes() == "ok\n"

@@ -90,6 +90,13 @@ spec fn asks_for(request: Request, buoy: Str, action: Action) -> Bool {
 
 spec fn is_error(reply: Reply) -> Bool { reply is :line(text) and text.starts_with("error ") }
 
+spec fn has_changed_nothing() -> Bool {
+  queues.execute never returned _
+    and every queues.execute failed problem {
+      if problem is error.Error(failure) { failure.effect is :not_applied }
+    }
+}
+
 fn reply_to(request: Request, tokens: Access) -> Reply {
   // A second try could queue a command twice.
   claim queues.execute.calls.size <= 1
@@ -98,6 +105,9 @@ fn reply_to(request: Request, tokens: Access) -> Reply {
   claim if request.verb is :queue(_, _) and not is_error(result) {
     last queues.execute returned :added(id) and result == :line("ok {id}\n")
   }
+
+  // An operator who's told to try later will send the request again, so it mustn't have been done.
+  claim if result == :line("error try_later\n") { has_changed_nothing() }
 
   // A command for a mistyped name would wait forever.
   if not tokens.has_buoy(request.buoy) { return :line("error unknown_buoy\n") }
