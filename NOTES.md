@@ -1,12 +1,7 @@
 # Notes
 
 ## Open questions
-- **Does a newer command always replace an older one for the same setting?** The spec says that it "can". Here it always does, so a buoy has at most one pending command for each setting.
-- **What about a command that's already on the link when its replacement is queued?** It can't be called back, so the buoy may apply it. It's never sent again, and the replacement follows it.
-- **When does an acknowledgement count?** Once the server has saved it, which is before it answers. If the link or the server fails first, and the buoy then announces a stale id, it gets that command again under the same id.
-- **What if a buoy announces an id above any that it was sent?** That happens if the data was lost or restored from a backup. Believing it could discard commands that the buoy has never seen, so it's refused and logged until an operator sends `resume`.
-- **Should ids jump ahead after a restore from a backup?** They don't, so the ids that were used since the backup are used again. A buoy that announces its true id is refused, as above. But one that announces a stale id is sent a new command under an id that it has already applied. It acknowledges that without applying it, and nobody is told. Until that's decided, `resume` each buoy well past its last id after a restore.
-- **Should the rest of a batch still run once its operator has hung up?** It does, so that a script may send its lines and close its side. But a line isn't read until the one before it is answered. If that one is held up, a later request on another connection can go first, and the batch's older value then replaces it. Stopping at a hang-up would break those scripts, and wouldn't cover a link that just dies.
+- **Is it enough that a batch runs to its end only if its operator goes on taking the replies?** That covers a script that sends its lines and closes its sending side. One that closes the whole connection has it reset by the next reply, and then typically only two lines run. The server could also run the lines that it has buffered, about 4 KB, but the rest can't be read after a reset, so a long batch would still stop partway.
 
 ## Rules that must always hold
 1. A buoy never gets a command again once it has acknowledged it, even if it comes back with a stale id.
@@ -20,6 +15,12 @@
 9. A request that's answered `error try_later` has changed nothing.
 
 ## Other rules
+- A newer command always replaces an older one for the same setting, so a buoy has at most one pending for each.
+- A command that's already on the link can't be called back, so the buoy may apply it. It's never sent again, and its replacement follows it.
+- An acknowledgement counts once the server has saved it, which is before it answers. If the link or the server fails first, and the buoy then announces a stale id, it gets that command again under the same id.
+- A buoy that announces an id above any that it was sent is refused and logged, until an operator sends `resume`. Believing it could discard commands that it has never seen.
+- The rest of a batch still runs after its operator hangs up, as long as its replies can be written. If a line is held up, a later request on another connection can go first, and the batch's older value then replaces it.
+- Ids don't jump by themselves after a restore from a backup, since the server can't tell that there was one. The rules above that must always hold don't reach across a restore, and README.md has the steps that make up for it.
 - A replacement joins the back of the queue, and doesn't take the old command's place.
 - Queuing the same value twice makes two commands, so that a mission can be reloaded again. An operator who retries may therefore have a command applied twice.
 - A connection carries each command once, so a replayed acknowledgement may get no answer.

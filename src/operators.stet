@@ -91,10 +91,9 @@ spec fn asks_for(request: Request, buoy: Str, action: Action) -> Bool {
 spec fn is_error(reply: Reply) -> Bool { reply is :line(text) and text.starts_with("error ") }
 
 spec fn has_changed_nothing() -> Bool {
-  queues.execute never returned _
-    and every queues.execute failed problem {
-      if problem is error.Error(failure) { failure.effect is :not_applied }
-    }
+  queues.execute never returned _ and every queues.execute failed problem {
+    if problem is error.Error(failure) { failure.effect is :not_applied }
+  }
 }
 
 fn reply_to(request: Request, tokens: Access) -> Reply {

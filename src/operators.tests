@@ -72,6 +72,21 @@ test "a request that got no reply doesn't replace a later one from another addre
   })
 }
 
+test "the rest of a batch runs after its operator has closed the sending side" {
+  with_server(() => {
+    batch = List.filled_by(5, n => "queue argo depth {n + 1}00\n").join("")
+    steps: List<Step> = [
+      Step { action: :dial(8090) },
+      test_peers.send(0, "login {token_of("ann")}\n{batch}"),
+      Step { after_ms: 500, action: :shutdown },  // while the first line is being saved
+    ]
+
+    set_disk_fault(:slow(1s))
+    _ = with_peers(1m, [], [Client { name: "script", steps }], (_, _) => [], () => tasks.sleep(15s))
+    expect ask("list argo") == "ok 1 pending, last acknowledged 0\n5 waiting depth 500"
+  })
+}
+
 type Place = office | ship | home
 type Errand = set_depth | set_rate | resume | list
 data Visit { from: Place, errand: Errand, hangs_up: Bool }
