@@ -1,8 +1,8 @@
 // Scenes in which a buoy opens more connections to the real main than it may keep.
 import tasks
-import server/scenarios { close, set_disk_fault, wait, write_bytes }
+import server/scenarios { close, set_disk_fault, wait }
 import ./frame
-import ./harness { acknowledge, ask, hello, redial, surface, transmit, with_server }
+import ./harness { acknowledge, ask, hello, redial, state_after, surface, transmit, with_server }
 
 with scenarios
 
@@ -20,12 +20,6 @@ test "a buoy that keeps saying hello is served each time, and keeps only its las
     expect ask("list argo") == "ok 1 pending, last acknowledged 0\n1 sent depth 500"
     expect acknowledge("nemo", 1) == "done, closed"
   })
-}
-
-// Sends bytes, and says whether the server then holds the link open or has closed it, in silence.
-fn state_after(link: Str, bytes: [u8] = []) -> Str {
-  reply = write_bytes(link, bytes, 10ms)
-  if not reply.bytes().is_empty() { "spoke" } else if reply.is_closed() { "closed" } else { "open" }
 }
 
 type Name = argo | nemo

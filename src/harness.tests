@@ -61,6 +61,12 @@ pub fn transmit(link: Str, bytes: [u8]) -> Text {
   heard.join(", ")
 }
 
+// Sends bytes, and says whether the server then holds the link open or has closed it, in silence.
+pub fn state_after(link: Str, bytes: [u8] = []) -> Str {
+  reply = write_bytes(link, bytes, 10ms)
+  if not reply.bytes().is_empty() { "spoke" } else if reply.is_closed() { "closed" } else { "open" }
+}
+
 // Removes the whole frames from the front of the input.
 pub fn take_frames(edit input: List<u8>) -> List<Frame> {
   var frames = List<Frame>()
