@@ -43,10 +43,13 @@ fn serve(edit connection: listener.Connection, tokens: Access) {
   claim before queues.deliver(_, id, _) { last receive returned heard and reports(heard, id) }
   claim never uses queues.Engine except [queues.deliver]
 
-  // A connection only takes a seat of the buoy that it signed in as, so it can displace no other.
+  // A connection only takes a seat of the buoy that it signed in as, so it can displace no other's,
+  // and it has taken one before it's served.
   claim before seats.Seats.sit(name, _) {
     last Access.check_buoy returned :valid(signed_in) and signed_in == name
   }
+
+  claim before queues.deliver(name, _, _) { last seats.Seats.sit(name, _) returned _ }
 
   // A buoy isn't sent back down while it has a command pending.
   claim before send(_, outgoing) {
