@@ -14,6 +14,7 @@ pub type Refusal =
   | unknown_id  // The buoy reported an id that's higher than any that it was sent.
   | not_ahead   // There's no need to resume, since the buoy may report that id already.
   | too_far     // Resuming would skip more than `max_jump` ids.
+  | not_pending
 
 pub type Queue {
   pub readonly pending: List<Command> = [],
@@ -150,6 +151,22 @@ pub fn Queue.resume_after(edit self, applied: CommandId) -> List<Command> fails 
   @last_acknowledged = applied
   dropped
 }
+
+// Takes a command out of the queue, and returns whether it had been sent.
+pub fn Queue.withdraw(edit self, id: CommandId) -> Bool fails Refusal {
+  claim succeeds == (old @pending).any(waiting => waiting.id == id)
+  claim if fails { self == old self }
+  claim if succeeds { result == (id == @last_sent) }
+  claim @pending == (old @pending).filter(waiting => waiting.id != id)
+  claim @has_same_ids(old self)
+
+  if not @pending.any(waiting => waiting.id == id) { fail Refusal.not_pending }
+  @pending.retain(waiting => waiting.id != id)
+  @was_sent(id)
+}
+
+// Whether the pending command with this id has been handed out. Only the oldest can have been.
+pub fn Queue.was_sent(self, id: CommandId) -> Bool { id == @last_sent }
 
 // The size of the pending commands' settings and values.
 pub fn Queue.byte_count(self) -> Int {

@@ -69,7 +69,14 @@ test "resuming far ahead drops everything, and skips only the ids that the buoy 
 // With so few settings and ids, random steps often meet.
 type Topic = depth | rate | mission
 type SmallId = u32 where it <= 12
-type Step = add(Topic) | pull(SmallId) | acknowledge_last | resume(SmallId) | jump(SmallId)
+
+type Step =
+  | add(Topic)
+  | pull(SmallId)
+  | acknowledge_last
+  | resume(SmallId)
+  | jump(SmallId)
+  | withdraw(SmallId)
 
 // The spec's rules, on a history from which nothing is ever removed. `reported` has the ids that
 // the buoy is known to have applied, by its own word or an operator's.
@@ -77,6 +84,7 @@ type Model {
   queued: List<Command> = [],
   sent: List<CommandId> = [],
   reported: List<CommandId> = [],
+  withdrawn: List<CommandId> = [],
 }
 
 fn highest(ids: [CommandId]) -> CommandId { ids.max() else 0 }
@@ -88,7 +96,7 @@ fn Model.could_have_applied(self, id: CommandId) -> Bool { id <= highest(@sent +
 fn Model.pending(self) -> List<Command> {
   @queued.filter(each => {
     is_superseded = @queued.any(other => other.setting == each.setting and other.id > each.id)
-    not is_superseded and each.id > highest(@reported)
+    not is_superseded and each.id > highest(@reported) and not @withdrawn.has(each.id)
   })
 }
 
@@ -126,6 +134,16 @@ fn resume_both(edit queue: Queue, edit model: Model, applied: CommandId) {
   expect queue.resume_after(applied) == was_pending.filter(each => not model.pending().has(each))
 }
 
+fn withdraw_from_both(edit queue: Queue, edit model: Model, id: CommandId) {
+  if not model.pending().any(each => each.id == id) {
+    expect queue.withdraw(id) fails :not_pending
+    return
+  }
+
+  model.withdrawn.push(id)
+  expect queue.withdraw(id) == model.sent.has(id)
+}
+
 test "a queue agrees with a plain history" (steps: List<Step>) {
   var queue = Queue.new(), model = Model {}
   for step in steps {
@@ -136,6 +154,7 @@ test "a queue agrees with a plain history" (steps: List<Step>) {
       :resume(applied) => resume_both(edit queue, edit model, applied)
       // This lands on either side of the limit.
       :jump(extra) => resume_both(edit queue, edit model, model.unused_id() + 999_994 + extra)
+      :withdraw(id) => withdraw_from_both(edit queue, edit model, id)
     }
 
     expect queue.pending == model.pending()

@@ -59,9 +59,14 @@ pub type Action =
   | add(setting: Setting, value: Value)
   | pull(applied: CommandId)
   | resume_after(applied: CommandId)
+  | withdraw(id: CommandId)
 
 // The dropped commands are handed over without a copy, which there may be no memory for.
-pub type Outcome = added(CommandId) | pulled(Command?) | resumed(dropped: Frozen<List<Command>>)
+pub type Outcome =
+  | added(CommandId)
+  | pulled(Command?)
+  | resumed(dropped: Frozen<List<Command>>)
+  | withdrawn(was_sent: Bool)
 
 // Asks for a copy of a buoy's queue, unless it holds more than that many bytes.
 pub data Query { buoy: Text, max_bytes: Size }
@@ -109,6 +114,7 @@ pub fn Fleet.apply(edit self, change: Change) -> Outcome fails Refusal {
     :add(setting, value) => :added(queue.add(setting, value))
     :pull(applied) => :pulled(queue.pull(applied))
     :resume_after(applied) => :resumed(Frozen.of(queue.resume_after(applied)))
+    :withdraw(id) => :withdrawn(queue.withdraw(id))
   }
 }
 
@@ -119,6 +125,7 @@ spec fn refusal_for(action: Action, queue: Queue) -> Refusal? {
     :pull(applied) if applied > queue.last_sent => :unknown_id
     :resume_after(applied) if applied <= queue.last_sent => :not_ahead
     :resume_after(applied) if applied > queue.last_queued + 1_000_000 => :too_far
+    :withdraw(id) if not queue.pending.any(waiting => waiting.id == id) => :not_pending
     else => none
   }
 }
@@ -154,6 +161,11 @@ spec fn has_taken_effect(action: Action, outcome: Outcome, was: Queue, now: Queu
         and now.last_queued == max(was.last_queued, applied)
         and now.last_sent == applied
         and now.last_acknowledged == applied
+    }
+    :withdraw(id) => {
+      outcome == :withdrawn(id == was.last_sent)
+        and now.pending == was.pending.filter(each => each.id != id)
+        and now.has_same_ids(was)
     }
   }
 }

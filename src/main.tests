@@ -33,6 +33,10 @@ test "a bad line closes the connection, and the lines after it aren't run" {
       "queue argo",
       "resume argo -1",
       "resume argo 4294967296",
+      "withdraw argo",
+      "withdraw argo depth",
+      "withdraw argo 1 2",
+      "withdraw argo 4294967296",
       "queue argo Depth 500",
       "queue argo  500",
       "queue argo depth 5\r00",
@@ -195,6 +199,7 @@ test "a buoy that has no token can't be given commands" {
   with_server(() => {
     expect ask("queue agro depth 500") == "error unknown_buoy"
     expect ask("list agro") == "error unknown_buoy"
+    expect ask("withdraw agro 1") == "error unknown_buoy"
   })
 }
 

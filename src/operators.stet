@@ -17,7 +17,13 @@ pub const options: listener.Options = listener.Options {
 }
 
 data Request { buoy: Text, verb: Verb }
-type Verb = queue(setting: Setting, value: Value) | list | resume(applied: CommandId)
+
+type Verb =
+  | queue(setting: Setting, value: Value)
+  | list
+  | resume(applied: CommandId)
+  | withdraw(id: CommandId)
+
 type Reply = line(Text) | listing(Queue) | dropped(Frozen<List<Command>>)
 
 fn parse_request(line: [u8]) -> Request? {
@@ -30,12 +36,15 @@ fn parse_request(line: [u8]) -> Request? {
       :queue(try Setting.of(setting), try Value.of(words[3..].join(" ")))
     }
     ["list", _] => :list
-    ["resume", _, id] => :resume(try u32.of(try id.parse_digits(10)))
+    ["resume", _, id] => :resume(try parse_id(id))
+    ["withdraw", _, id] => :withdraw(try parse_id(id))
     else => return none
   }
 
   Request { buoy: words[1], verb }
 }
+
+fn parse_id(word: Str) -> CommandId? { u32.of(try word.parse_digits(10)) }
 
 pub fn handle_connection(edit connection: listener.Connection, tokens: Access) {
   // Nothing is changed or listed until an operator has signed in on this connection.
@@ -84,6 +93,7 @@ spec fn asks_for(request: Request, buoy: Str, action: Action) -> Bool {
   request.buoy == buoy and match request.verb {
     :queue(setting, value) => action == :add(setting, value)
     :resume(applied) => action == :resume_after(applied)
+    :withdraw(id) => action == :withdraw(id)
     :list => false
   }
 }
@@ -96,6 +106,11 @@ spec fn has_changed_nothing() -> Bool {
   }
 }
 
+spec fn confirms_withdrawal(reply: Reply) -> Bool {
+  last queues.execute returned :withdrawn(was_sent)
+    and reply == :line(if was_sent { "ok sent\n" } else { "ok unsent\n" })
+}
+
 fn reply_to(request: Request, tokens: Access) -> Reply {
   // A second try could queue a command twice.
   claim queues.execute.calls.size <= 1
@@ -104,6 +119,9 @@ fn reply_to(request: Request, tokens: Access) -> Reply {
   claim if request.verb is :queue(_, _) and not is_error(result) {
     last queues.execute returned :added(id) and result == :line("ok {id}\n")
   }
+
+  // A withdrawal is only confirmed once it has been saved, and says what the queue did.
+  claim if request.verb is :withdraw(_) and not is_error(result) { confirms_withdrawal(result) }
 
   // An operator who's told to try later will send the request again, so it mustn't have been done.
   claim if result == :line("error try_later\n") { has_changed_nothing() }
@@ -126,10 +144,14 @@ fn carry_out(request: Request) -> Reply {
     last queues.execute returned :added(id) and result == :line("ok {id}\n")
   }
 
+  claim if succeeds and request.verb is :withdraw(_) { confirms_withdrawal(result) }
+
   match request.verb {
     :queue(setting, value) => :line("ok {queues.add(request.buoy, setting, value)}\n")
     :list => :listing(queues.queue_of(request.buoy))
     :resume(applied) => :dropped(queues.resume_after(request.buoy, applied))
+    :withdraw(id) =>
+      :line(if queues.withdraw(request.buoy, id) { "ok sent\n" } else { "ok unsent\n" })
   }
 }
 
@@ -143,7 +165,7 @@ fn send_reply(edit connection: listener.Connection, reply: Reply) {
         "ok {queue.pending.size} pending, last acknowledged {queue.last_acknowledged}\n"
       )
       for waiting in queue.pending {
-        status = if waiting.id == queue.last_sent { "sent" } else { "waiting" }
+        status = if queue.was_sent(waiting.id) { "sent" } else { "waiting" }
         connection.send(line_for(waiting, status))
       }
     }

@@ -59,6 +59,15 @@ pub fn resume_after(buoy: Str, applied: CommandId) -> Frozen<List<Command>> {
   })
 }
 
+// Returns whether the command had been sent.
+pub fn withdraw(buoy: Str, id: CommandId) -> Bool {
+  in_turn(buoy, turn => {
+    :withdrawn(was_sent) =
+      execute(turn, :withdraw(id)) else panic("withdrawing says whether the command was sent")
+    was_sent
+  })
+}
+
 // Every change to a queue goes through here.
 fn execute(turn: Turn, action: Action) -> Outcome {
   claim before state_machine.execute<Fleet, Change>(_, change) {

@@ -78,9 +78,10 @@ fn Buoy.redial(edit self, after_ms: Int) -> List<Step> {
 
 // Goes through what the server has written to all its sockets, in order. A depth command is
 // superseded once a later one has been sent to the buoy, or confirmed to the operator. Any command
-// is withdrawn once the operator has been told that it was dropped.
+// is withdrawn once the operator has been told that it was dropped. These scenes only ever ask to
+// withdraw a command for the depth.
 fn no_withdrawn_command_was_sent() -> Bool {
-  var newest = 0, dropped = Set<Int>(), unread = Map<Int, List<u8>>()
+  var newest = 0, is_depth_withdrawn = false, dropped = Set<Int>(), unread = Map<Int, List<u8>>()
   for event in Network.recorded_events() {
     :sent(bytes) = event.kind else continue
     if event.side is :client { continue }
@@ -92,7 +93,7 @@ fn no_withdrawn_command_was_sent() -> Bool {
         :command(next) = sent else continue
         if dropped.has(next.id) { return false }
         if next.setting == "depth" {
-          if next.id < newest { return false }
+          if next.id < newest or is_depth_withdrawn { return false }
           newest = next.id
         }
       }
@@ -100,6 +101,7 @@ fn no_withdrawn_command_was_sent() -> Bool {
       while test_peers.read_line(edit written) is some(line) {
         if line.strip_prefix("ok ")?.to_int() is some(id) { newest = max(newest, id) }
         if line.cut_bytes(" dropped ").0.to_int() is some(id) { dropped.add(id) }
+        if line.trim() == "ok sent" or line.trim() == "ok unsent" { is_depth_withdrawn = true }
       }
     }
   }
@@ -222,6 +224,25 @@ test "a command that's dropped while a pull waits for the disk isn't sent afterw
   })
 }
 
+test "a command that's withdrawn while a pull waits for the disk isn't sent afterward" {
+  set_time_limit(120s)
+  with_server(() => {
+    queue_first_commands()
+    set_disk_fault(:slow(200ms))
+    var buoy = Buoy { moves: [], announces_stale_id: false }
+    withdraw_after = each(50ms, 200ms, 350ms)
+    reply = simulate(only: [], () => buoy.surface_beside("withdraw argo 2", withdraw_after))
+
+    // It's `not_pending` if the buoy's acknowledgement came first.
+    applied = buoy.applied.map(command => command.id)
+    if reply == "ok unsent" {
+      expect applied == [1, 3]
+    } else {
+      expect applied == [1, 2, 3] and (reply == "ok sent" or reply == "error not_pending")
+    }
+  })
+}
+
 // The simulated socket holds 64 KB, so a write stalls in the middle of command 16.
 fn queue_more_than_a_socket_holds() {
   for n in 1..=15 {
@@ -262,6 +283,15 @@ test "a command that's stuck in a write isn't sent after a resume has dropped it
     queue_more_than_a_socket_holds()
     reply = play_beside("resume argo 57", 1s, deaf_for(each(3000, 9000)), (_, _) => [])
     expect reply == "ok 1 dropped\n16 dropped depth {"5".repeat(4096)}"
+    expect surface("link", "argo", 15) == "done, closed"
+  })
+}
+
+test "a command that's stuck in a write isn't sent after it was withdrawn" {
+  with_server(() => {
+    queue_more_than_a_socket_holds()
+    reply = play_beside("withdraw argo 16", 1s, deaf_for(each(3000, 9000)), (_, _) => [])
+    expect reply == "ok sent"
     expect surface("link", "argo", 15) == "done, closed"
   })
 }
