@@ -2,7 +2,7 @@
 must only panic explicitly
 
 import bytes { Bytes }
-import ./command { Command, CommandId, Setting, Value, max_setting_size, max_value_size }
+import ./command { CommandId, Pending, Setting, Value, max_setting_size, max_value_size }
 
 pub const max_pending = 1000
 pub const max_bytes = max_pending * (max_setting_size + max_value_size)
@@ -15,9 +15,10 @@ pub type Refusal =
   | not_ahead   // There's no need to resume, since the buoy may report that id already.
   | too_far     // Resuming would skip more than `max_jump` ids.
   | not_pending
+  | too_late  // The deadline has already come.
 
 pub type Queue {
-  pub readonly pending: List<Command> = [],
+  pub readonly pending: List<Pending> = [],
   pub readonly last_queued: CommandId = 0,
   pub readonly last_sent: CommandId = 0,
   pub readonly last_acknowledged: CommandId = 0,
@@ -59,13 +60,17 @@ pub Queue is Bytes
 pub fn Queue.new() -> Queue { Queue {} }
 
 // Queues a command in place of any that's pending for the same setting, and returns its id.
-pub fn Queue.add(edit self, setting: Setting, value: Value) -> CommandId fails Refusal {
+pub fn Queue.add(edit self, setting: Setting, value: Value, deadline: Moment? = none) -> CommandId
+    fails Refusal {
   claim succeeds
     == (old @last_queued < u32.max_value()
       and (old @pending.size < max_pending or (old @pending).any(each => each.setting == setting)))
   claim if fails { self == old self }
   claim if succeeds { result == @last_queued and result == old @last_queued + 1 }
-  claim if succeeds { @pending.last() == Command { id: result, setting, value } }
+  claim if succeeds {
+    @pending.last() == Pending { id: result, setting, value, deadline }
+  }
+
   claim @last_sent == old @last_sent and @last_acknowledged == old @last_acknowledged
 
   // Only the commands for other settings stay, and they all do.
@@ -80,14 +85,14 @@ pub fn Queue.add(edit self, setting: Setting, value: Value) -> CommandId fails R
     fail Refusal.too_many_settings
   }
 
-  @pending.push(Command { id, setting, value })
+  @pending.push(Pending { id, setting, value, deadline })
   @last_queued = id
   id
 }
 
 // Takes a buoy's word for the last id that it applied, and returns the command to send it next.
 // That command stays in the queue, since the link may drop before it arrives.
-pub fn Queue.pull(edit self, applied: CommandId) -> Command? fails Refusal {
+pub fn Queue.pull(edit self, applied: CommandId) -> Pending? fails Refusal {
   claim succeeds == (applied <= old @last_sent)
   claim if fails { self == old self }
   claim if succeeds { @last_acknowledged == max(old @last_acknowledged, applied) }
@@ -117,7 +122,7 @@ pub fn Queue.pull(edit self, applied: CommandId) -> Command? fails Refusal {
 // Takes an operator's word that the buoy has applied ids that this queue never sent, as after a
 // restore from a backup. Drops and returns the pending commands with those ids, since the buoy may
 // have applied them, and would ignore them if it hadn't.
-pub fn Queue.resume_after(edit self, applied: CommandId) -> List<Command> fails Refusal {
+pub fn Queue.resume_after(edit self, applied: CommandId) -> List<Pending> fails Refusal {
   claim succeeds == (old @last_sent < applied <= old @last_queued + 1_000_000)
   claim if fails { self == old self }
   claim if succeeds { @last_acknowledged == applied }
@@ -163,6 +168,27 @@ pub fn Queue.withdraw(edit self, id: CommandId) -> Bool fails Refusal {
   if not @pending.any(waiting => waiting.id == id) { fail Refusal.not_pending }
   @pending.retain(waiting => waiting.id != id)
   @was_sent(id)
+}
+
+// Takes out the commands whose deadlines have come, even one that was sent.
+pub fn Queue.expire(edit self, now: Moment) {
+  claim self == (old self).as_of(now)
+
+  @pending.retain(waiting => not waiting.has_expired(now))
+}
+
+// Returns a copy without the commands whose deadlines have come.
+pub fn Queue.as_of(self, now: Moment) -> Queue {
+  claim result.has_same_ids(self)
+  claim result.pending
+    == @pending.filter(waiting => not (waiting.deadline is some(due) and due <= now))
+
+  Queue {
+    pending: @pending.filter(waiting => not waiting.has_expired(now)),
+    last_queued: @last_queued,
+    last_sent: @last_sent,
+    last_acknowledged: @last_acknowledged,
+  }
 }
 
 // Whether the pending command with this id has been handed out. Only the oldest can have been.

@@ -39,7 +39,7 @@ test "acknowledging a superseded command leaves its replacement pending" {
   _ = queue.add("depth", "500")
   expect queue.pull(0)?.id == 1
   _ = queue.add("depth", "900")
-  expect queue.pull(1) == Command { id: 2, setting: "depth", value: "900" }
+  expect queue.pull(1) == Pending { id: 2, setting: "depth", value: "900" }
 }
 
 test "a command that was never sent can't be acknowledged" {
@@ -81,7 +81,7 @@ type Step =
 // The spec's rules, on a history from which nothing is ever removed. `reported` has the ids that
 // the buoy is known to have applied, by its own word or an operator's.
 type Model {
-  queued: List<Command> = [],
+  queued: List<Pending> = [],
   sent: List<CommandId> = [],
   reported: List<CommandId> = [],
   withdrawn: List<CommandId> = [],
@@ -93,7 +93,7 @@ fn Model.unused_id(self) -> CommandId { highest(@queued.map(each => each.id) + @
 
 fn Model.could_have_applied(self, id: CommandId) -> Bool { id <= highest(@sent + @reported) }
 
-fn Model.pending(self) -> List<Command> {
+fn Model.pending(self) -> List<Pending> {
   @queued.filter(each => {
     is_superseded = @queued.any(other => other.setting == each.setting and other.id > each.id)
     not is_superseded and each.id > highest(@reported) and not @withdrawn.has(each.id)
@@ -101,7 +101,7 @@ fn Model.pending(self) -> List<Command> {
 }
 
 fn add_to_both(edit queue: Queue, edit model: Model, topic: Topic) {
-  added = Command { id: model.unused_id(), setting: topic.name, value: "{model.queued.size}" }
+  added = Pending { id: model.unused_id(), setting: topic.name, value: "{model.queued.size}" }
   model.queued.push(added)
   expect queue.add(added.setting, added.value) == added.id
 }

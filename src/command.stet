@@ -15,3 +15,10 @@ pub type Setting = Text
 pub type Value = Text where it.size <= max_value_size
 
 pub data Command { id: CommandId, setting: Setting, value: Value }
+
+// A command in a queue. Its deadline stays on the server, and isn't part of its frame.
+pub data Pending { id: CommandId, setting: Setting, value: Value, deadline: Moment? = none }
+
+pub fn Pending.command(self) -> Command { Command { id: @id, setting: @setting, value: @value } }
+
+pub fn Pending.has_expired(self, now: Moment) -> Bool { @deadline is some(due) and due <= now }

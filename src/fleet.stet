@@ -5,7 +5,7 @@ must only panic explicitly
 import bytes { Bytes }
 import server/state_machine
 import ./buoy_queue { Queue, Refusal }
-import ./command { Command, CommandId, Setting, Value }
+import ./command { CommandId, Pending, Setting, Value }
 
 pub type Fleet { queues: Map<Text, Queue> = Map() }
 
@@ -51,8 +51,9 @@ pub Fleet is state_machine.InRows {
   }
 }
 
-// A change is written to the log, and applied again after a restart.
-pub data Change { buoy: Text, action: Action }
+// A change is written to the log, and applied again after a restart. Only one that was logged by a
+// build from before deadlines has no time.
+pub data Change { buoy: Text, action: Action, at: Moment? = none }
 pub Change is Bytes
 
 pub type Action =
@@ -60,12 +61,13 @@ pub type Action =
   | pull(applied: CommandId)
   | resume_after(applied: CommandId)
   | withdraw(id: CommandId)
+  | add_until(setting: Setting, value: Value, deadline: Moment)
 
 // The dropped commands are handed over without a copy, which there may be no memory for.
 pub type Outcome =
   | added(CommandId)
-  | pulled(Command?)
-  | resumed(dropped: Frozen<List<Command>>)
+  | pulled(Pending?)
+  | resumed(dropped: Frozen<List<Pending>>)
   | withdrawn(was_sent: Bool)
 
 // Asks for a copy of a buoy's queue, unless it holds more than that many bytes.
@@ -94,10 +96,17 @@ pub fn Fleet.apply(edit self, change: Change) -> Outcome fails Refusal {
     (old @queues).get(change.buoy) is some(before) and before.pending.has(next)
   }
 
+  // It's never given one whose deadline has come.
+  claim if succeeds and result is :pulled(some(next)) and change.at is some(now) {
+    if next.deadline is some(due) { now < due }
+  }
+
   // A change takes effect on the named buoy's queue, unless that queue has a reason to refuse it.
   // The answer follows from that queue alone, so it can't give away what's in another.
-  spec was = (old @queues).get(change.buoy) else Queue.new()
-  claim if refusal_for(change.action, was) is some(reason) { fails reason } else { succeeds }
+  // Expiry comes first, even if the change is then refused.
+  spec saved = (old self).queue_of(change.buoy)
+  spec was = if change.at is some(now) { saved.as_of(now) } else { saved }
+  claim if refusal_for(change, was) is some(reason) { fails reason } else { succeeds }
   claim if fails { @queue_of(change.buoy) == was }
   claim if succeeds {
     has_taken_effect(change.action, result, was, @queue_of(change.buoy))
@@ -110,18 +119,29 @@ pub fn Fleet.apply(edit self, change: Change) -> Outcome fails Refusal {
   }
 
   edit queue = @queues.get_or_insert(change.buoy, Queue.new())
-  match change.action {
+  now = change.at else return act(edit queue, change.action)
+
+  queue.expire(now)
+  if change.action is :add_until(_, _, deadline) and deadline <= now { fail Refusal.too_late }
+  act(edit queue, change.action)
+}
+
+fn act(edit queue: Queue, action: Action) -> Outcome fails Refusal {
+  match action {
     :add(setting, value) => :added(queue.add(setting, value))
+    :add_until(setting, value, deadline) => :added(queue.add(setting, value, deadline))
     :pull(applied) => :pulled(queue.pull(applied))
     :resume_after(applied) => :resumed(Frozen.of(queue.resume_after(applied)))
     :withdraw(id) => :withdrawn(queue.withdraw(id))
   }
 }
 
-spec fn refusal_for(action: Action, queue: Queue) -> Refusal? {
-  match action {
-    :add(_, _) if queue.last_queued == u32.max_value() => :out_of_ids
-    :add(setting, _) if not has_room_for(setting, queue) => :too_many_settings
+spec fn refusal_for(change: Change, queue: Queue) -> Refusal? {
+  match change.action {
+    :add_until(_, _, deadline) if change.at is some(now) and deadline <= now => :too_late
+    :add(_, _) | :add_until(_, _, _) if queue.last_queued == u32.max_value() => :out_of_ids
+    :add(setting, _) | :add_until(setting, _, _) if not has_room_for(setting, queue) =>
+      :too_many_settings
     :pull(applied) if applied > queue.last_sent => :unknown_id
     :resume_after(applied) if applied <= queue.last_sent => :not_ahead
     :resume_after(applied) if applied > queue.last_queued + 1_000_000 => :too_far
@@ -137,14 +157,10 @@ spec fn has_room_for(setting: Setting, queue: Queue) -> Bool {
 // What an action that isn't refused answers, and all that it does to the queue.
 spec fn has_taken_effect(action: Action, outcome: Outcome, was: Queue, now: Queue) -> Bool {
   match action {
-    :add(setting, value) => {
-      outcome is :added(id)
-        and id == was.last_queued + 1
-        and now.pending
-          == was.pending.filter(each => each.setting != setting) + [Command { id, setting, value }]
-        and now.last_queued == id
-        and now.last_sent == was.last_sent
-        and now.last_acknowledged == was.last_acknowledged
+    :add(setting, value) =>
+      outcome is :added(id) and has_added(Pending { id, setting, value }, was, now)
+    :add_until(setting, value, deadline) => {
+      outcome is :added(id) and has_added(Pending { id, setting, value, deadline }, was, now)
     }
     :pull(applied) => {
       outcome is :pulled(next)
@@ -168,4 +184,12 @@ spec fn has_taken_effect(action: Action, outcome: Outcome, was: Queue, now: Queu
         and now.has_same_ids(was)
     }
   }
+}
+
+spec fn has_added(added: Pending, was: Queue, now: Queue) -> Bool {
+  added.id == was.last_queued + 1
+    and now.pending == was.pending.filter(each => each.setting != added.setting) + [added]
+    and now.last_queued == added.id
+    and now.last_sent == was.last_sent
+    and now.last_acknowledged == was.last_acknowledged
 }

@@ -68,3 +68,52 @@ test "a queue is only copied if it fits" {
   expect fleet.look_up(Query { buoy: "argo", max_bytes: 9 }) is none
   expect fleet.look_up(Query { buoy: "stranger", max_bytes: 0 }) == Queue.new()
 }
+
+fn second(n: Int) -> Moment { Moment.from_seconds(n) }
+
+fn Fleet.act_at(edit self, now: Moment, action: Action) -> Outcome {
+  @apply(Change { buoy: "argo", action, at: now })
+}
+
+fn Fleet.pull_at(edit self, now: Moment) -> CommandId? {
+  :pulled(next) = @act_at(now, :pull(0)) else panic("a pull gives the next command")
+  next?.id
+}
+
+test "a command is handed out until the very moment of its deadline" {
+  var fleet = new()
+  _ = fleet.act_at(second(1), :add_until("depth", "500", second(9)))
+  expect fleet.pull_at(second(9) - 1us) == 1
+  expect fleet.pull_at(second(9)) is none
+}
+
+test "a replacement has only its own deadline, and its expiry brings nothing back" {
+  var fleet = new()
+  _ = fleet.act_at(second(1), :add("depth", "500"))
+  _ = fleet.act_at(second(1), :add_until("depth", "900", second(5)))
+  _ = fleet.act_at(second(1), :add_until("rate", "10", second(5)))
+  _ = fleet.act_at(second(1), :add("rate", "20"))
+  expect fleet.pull_at(second(5)) == 4
+}
+
+test "too_late goes before the other refusals, and replaces nothing" {
+  var full = fleet_with(1000, "500"), spent = new()
+  was = full.queue_of("argo")
+  expect full.act_at(second(9), :add_until(each("depth", "s0"), "", second(9))) fails :too_late
+  expect full.queue_of("argo") == was
+
+  for step in 1..=4295 {
+    _ = spent.act_at(second(1), :resume_after(u32(min(step * 1_000_000, 4_294_967_295))))
+  }
+
+  expect spent.act_at(second(9), :add_until("depth", "", second(10))) fails :out_of_ids
+  expect spent.act_at(second(9), :add_until("depth", "", second(9))) fails :too_late
+}
+
+test "an expired command doesn't count toward the thousand, and can't be withdrawn" {
+  var fleet = fleet_with(999, "500")
+  expect fleet.act_at(second(1), :add_until("depth", "500", second(9))) == :added(1057)
+  expect fleet.act_at(second(8), :add("rate", "10")) fails :too_many_settings
+  expect fleet.act_at(second(9), :add("rate", "10")) == :added(1058)
+  expect fleet.act_at(second(9), :withdraw(1057)) fails :not_pending
+}

@@ -32,7 +32,7 @@ claim before queues.execute(_, _) inside semaphore.with_permit_from { true }
 // A command is only written while that permit is still held, and if it's what the queue last gave.
 claim before buoys.send(_, outgoing) inside semaphore.with_permit_from, buoys.send_last {
   if outgoing is :command(next) {
-    last queues.execute returned :pulled(some(pulled)) and pulled == next
+    last queues.execute returned :pulled(some(pulled)) and pulled.command() == next
   }
 }
 

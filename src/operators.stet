@@ -5,7 +5,7 @@ import tasks
 import server/listener
 import ./access { Access }
 import ./buoy_queue { Queue, Refusal }
-import ./command { Command, CommandId, Setting, Value }
+import ./command { CommandId, Pending, Setting, Value }
 import ./fleet { Action }
 import ./queues
 
@@ -24,7 +24,7 @@ type Verb =
   | resume(applied: CommandId)
   | withdraw(id: CommandId)
 
-type Reply = line(Text) | listing(Queue) | dropped(Frozen<List<Command>>)
+type Reply = line(Text) | listing(Queue) | dropped(Frozen<List<Pending>>)
 
 fn parse_request(line: [u8]) -> Request? {
   text = try line.utf8()
@@ -176,7 +176,7 @@ fn send_reply(edit connection: listener.Connection, reply: Reply) {
   }
 }
 
-fn line_for(listed: Command, status: Str) -> Text {
+fn line_for(listed: Pending, status: Str) -> Text {
   "{listed.id} {status} {listed.setting} {listed.value}\n"
 }
 

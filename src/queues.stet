@@ -5,7 +5,7 @@ import server/config
 import server/slots
 import server/state_machine
 import ./buoy_queue { Queue, Refusal, max_bytes }
-import ./command { Command, CommandId, Setting, Value }
+import ./command { Command, CommandId, Pending, Setting, Value }
 import ./fleet { Action, Change, Fleet, Outcome, Query }
 import ./turns { Turn, in_turn }
 
@@ -27,7 +27,7 @@ pub fn run(folder: Path, serve: concurrent fn() fails error.Error) {
   )
 }
 
-fn is_addition(change: Change) -> Bool { change.action is :add(_, _) }
+fn is_addition(change: Change) -> Bool { change.action is :add(_, _) | :add_until(_, _, _) }
 
 pub fn add(buoy: Str, setting: Setting, value: Value) -> CommandId {
   in_turn(buoy, turn => {
@@ -45,13 +45,13 @@ pub fn deliver<E>(buoy: Str, applied: CommandId, send: fn(Command) fails E) -> C
   in_turn(buoy, turn => {
     :pulled(pulled) = execute(turn, :pull(applied)) else panic("a pull gives the next command")
     next = try pulled
-    send(next)
+    send(next.command())
     some(next.id)
   })
 }
 
 // Returns the commands that were dropped.
-pub fn resume_after(buoy: Str, applied: CommandId) -> Frozen<List<Command>> {
+pub fn resume_after(buoy: Str, applied: CommandId) -> Frozen<List<Pending>> {
   in_turn(buoy, turn => {
     :resumed(dropped) =
       execute(turn, :resume_after(applied)) else panic("resuming gives the dropped commands")
@@ -71,14 +71,17 @@ pub fn withdraw(buoy: Str, id: CommandId) -> Bool {
 // Every change to a queue goes through here.
 fn execute(turn: Turn, action: Action) -> Outcome {
   claim before state_machine.execute<Fleet, Change>(_, change) {
-    change.buoy == turn.buoy and change.action == action
+    change.buoy == turn.buoy
+      and change.action == action
+      and last Clock.now returned now
+      and change.at == now
   }
 
   claim if succeeds {
     last state_machine.execute<Fleet, Change, Query, Outcome> returned outcome and outcome == result
   }
 
-  state_machine.execute(Engine, Change { buoy: turn.buoy, action })
+  state_machine.execute(Engine, Change { buoy: turn.buoy, action, at: Clock.now() })
 }
 
 // Returns a copy of the queue, once the changes that were waiting for its turn are over.
