@@ -194,11 +194,15 @@ pub fn Queue.as_of(self, now: Moment) -> Queue {
 // Whether the pending command with this id has been handed out. Only the oldest can have been.
 pub fn Queue.was_sent(self, id: CommandId) -> Bool { id == @last_sent }
 
-// The size of the pending commands' settings and values.
-pub fn Queue.byte_count(self) -> Int {
+// The size of the settings and values of the commands that haven't expired.
+pub fn Queue.byte_count(self, now: Moment) -> Int {
   claim result <= max_bytes
 
-  @pending.sum(waiting => waiting.setting.size + waiting.value.size)
+  @pending.sum(waiting => if waiting.has_expired(now) {
+    0
+  } else {
+    waiting.setting.size + waiting.value.size
+  })
 }
 
 pub fn Queue.has_same_ids(self, other: Queue) -> Bool {

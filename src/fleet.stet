@@ -70,19 +70,20 @@ pub type Outcome =
   | resumed(dropped: Frozen<List<Pending>>)
   | withdrawn(was_sent: Bool)
 
-// Asks for a copy of a buoy's queue, unless it holds more than that many bytes.
-pub data Query { buoy: Text, max_bytes: Size }
+// Asks for a copy of a buoy's queue as it is at that time, unless it holds more than that many
+// bytes.
+pub data Query { buoy: Text, at: Moment, max_bytes: Size }
 
 pub fn new() -> Fleet { Fleet {} }
 
 pub fn Fleet.queue_of(self, buoy: Text) -> Queue { @queues.get(buoy) else Queue.new() }
 
 pub fn Fleet.look_up(self, query: Query) -> Queue? {
-  claim if result is some(copied) { copied == @queue_of(query.buoy) }
-  claim (result is none) == (@queue_of(query.buoy).byte_count() > query.max_bytes)
+  claim if result is some(copied) { copied == @queue_of(query.buoy).as_of(query.at) }
+  claim (result is none) == (@queue_of(query.buoy).byte_count(query.at) > query.max_bytes)
 
   queue = @queues.get(query.buoy) else return Queue.new()
-  if queue.byte_count() <= query.max_bytes { queue } else { none }
+  if queue.byte_count(query.at) <= query.max_bytes { queue.as_of(query.at) } else { none }
 }
 
 pub fn Fleet.apply(edit self, change: Change) -> Outcome fails Refusal {

@@ -64,9 +64,10 @@ test "a queue that was resumed to the last id, before that was refused, keeps it
 
 test "a queue is only copied if it fits" {
   fleet = fleet_with(2, "500")
-  expect fleet.look_up(Query { buoy: "argo", max_bytes: 10 }) == fleet.queue_of("argo")
-  expect fleet.look_up(Query { buoy: "argo", max_bytes: 9 }) is none
-  expect fleet.look_up(Query { buoy: "stranger", max_bytes: 0 }) == Queue.new()
+  expect fleet.look_up(Query { buoy: "argo", at: second(0), max_bytes: 10 })
+    == fleet.queue_of("argo")
+  expect fleet.look_up(Query { buoy: "argo", at: second(0), max_bytes: 9 }) is none
+  expect fleet.look_up(Query { buoy: "stranger", at: second(0), max_bytes: 0 }) == Queue.new()
 }
 
 fn second(n: Int) -> Moment { Moment.from_seconds(n) }
@@ -116,4 +117,11 @@ test "an expired command doesn't count toward the thousand, and can't be withdra
   expect fleet.act_at(second(8), :add("rate", "10")) fails :too_many_settings
   expect fleet.act_at(second(9), :add("rate", "10")) == :added(1058)
   expect fleet.act_at(second(9), :withdraw(1057)) fails :not_pending
+}
+
+test "a copy leaves out the expired commands, which needn't fit" {
+  var fleet = new()
+  _ = fleet.act_at(second(1), :add_until("depth", "500", second(9)))
+  expect fleet.look_up(Query { buoy: "argo", at: second(8), max_bytes: 0 }) is none
+  expect fleet.look_up(Query { buoy: "argo", at: second(9), max_bytes: 0 })?.pending == []
 }

@@ -1,7 +1,8 @@
 // Helpers for the tests that run the real main on a simulated network, disk and clock.
-import server/scenarios { close, connect_to, write_bytes }
+import server/scenarios { checkpoint, close, connect_to, wait, write_bytes }
 import ./frame { Frame }
 import ./main
+import ./utc
 
 const buoy_tokens = "argo 0 argo-token-0123456789\nnemo 0 nemo-token-0123456789\n"
 
@@ -29,6 +30,16 @@ pub fn with_server(scenario: fn()) {
 }
 
 pub fn token_of(name: Str) -> Text { "{name}-token-0123456789" }
+
+pub fn server_time() -> Moment { Moment.from_ms(checkpoint().at) }
+
+// Returns a whole second that's at least this far ahead, and how an operator writes it.
+pub fn deadline_in(delay: Duration) -> (Moment, Text) {
+  deadline = (server_time() + delay).round_up(1s)
+  (deadline, utc.format(deadline))
+}
+
+pub fn wait_until(moment: Moment) { wait(moment - server_time()) }
 
 // Signs in on a new connection, and sends one request. Returns the reply, which is empty if there
 // wasn't one.

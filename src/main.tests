@@ -33,6 +33,10 @@ test "a bad line closes the connection, and the lines after it aren't run" {
       "queue argo",
       "resume argo -1",
       "resume argo 4294967296",
+      "queue_until argo 2099-01-01T00:00:00Z",
+      "queue_until argo depth 500",
+      "queue_until argo 2099-02-29T00:00:00Z depth 500",
+      "queue_until argo 2099-01-01T00:00:00Z mission {"m".repeat(4097)}",
       "withdraw argo",
       "withdraw argo depth",
       "withdraw argo 1 2",

@@ -8,6 +8,7 @@ import ./buoy_queue { Queue, Refusal }
 import ./command { CommandId, Pending, Setting, Value }
 import ./fleet { Action }
 import ./queues
+import ./utc
 
 const max_line_size = 8192
 
@@ -19,7 +20,7 @@ pub const options: listener.Options = listener.Options {
 data Request { buoy: Text, verb: Verb }
 
 type Verb =
-  | queue(setting: Setting, value: Value)
+  | queue(setting: Setting, value: Value, deadline: Moment?)
   | list
   | resume(applied: CommandId)
   | withdraw(id: CommandId)
@@ -33,7 +34,11 @@ fn parse_request(line: [u8]) -> Request? {
   words = text.split(' ').list()
   verb: Verb = match words {
     ["queue", _, setting, ..] => {
-      :queue(try Setting.of(setting), try Value.of(words[3..].join(" ")))
+      :queue(try Setting.of(setting), try Value.of(words[3..].join(" ")), none)
+    }
+    ["queue_until", _, time, setting, ..] => {
+      deadline = try utc.parse(time)
+      :queue(try Setting.of(setting), try Value.of(words[4..].join(" ")), deadline)
     }
     ["list", _] => :list
     ["resume", _, id] => :resume(try parse_id(id))
@@ -91,7 +96,8 @@ pub fn handle_connection(edit connection: listener.Connection, tokens: Access) {
 
 spec fn asks_for(request: Request, buoy: Str, action: Action) -> Bool {
   request.buoy == buoy and match request.verb {
-    :queue(setting, value) => action == :add(setting, value)
+    :queue(setting, value, none) => action == :add(setting, value)
+    :queue(setting, value, some(due)) => action == :add_until(setting, value, due)
     :resume(applied) => action == :resume_after(applied)
     :withdraw(id) => action == :withdraw(id)
     :list => false
@@ -116,7 +122,7 @@ fn reply_to(request: Request, tokens: Access) -> Reply {
   claim queues.execute.calls.size <= 1
 
   // A command is only confirmed once it has been saved, and with the id that it was given.
-  claim if request.verb is :queue(_, _) and not is_error(result) {
+  claim if request.verb is :queue(_, _, _) and not is_error(result) {
     last queues.execute returned :added(id) and result == :line("ok {id}\n")
   }
 
@@ -140,14 +146,15 @@ fn reply_to(request: Request, tokens: Access) -> Reply {
 }
 
 fn carry_out(request: Request) -> Reply {
-  claim if succeeds and request.verb is :queue(_, _) {
+  claim if succeeds and request.verb is :queue(_, _, _) {
     last queues.execute returned :added(id) and result == :line("ok {id}\n")
   }
 
   claim if succeeds and request.verb is :withdraw(_) { confirms_withdrawal(result) }
 
   match request.verb {
-    :queue(setting, value) => :line("ok {queues.add(request.buoy, setting, value)}\n")
+    :queue(setting, value, deadline) =>
+      :line("ok {queues.add(request.buoy, setting, value, deadline)}\n")
     :list => :listing(queues.queue_of(request.buoy))
     :resume(applied) => :dropped(queues.resume_after(request.buoy, applied))
     :withdraw(id) =>
@@ -177,7 +184,8 @@ fn send_reply(edit connection: listener.Connection, reply: Reply) {
 }
 
 fn line_for(listed: Pending, status: Str) -> Text {
-  "{listed.id} {status} {listed.setting} {listed.value}\n"
+  suffix = if listed.deadline is some(due) { "/{utc.format(due)}" } else { "" }
+  "{listed.id} {status}{suffix} {listed.setting} {listed.value}\n"
 }
 
 // The listener calls this whenever a connection ends, unless handle_connection returned normally.

@@ -29,9 +29,14 @@ pub fn run(folder: Path, serve: concurrent fn() fails error.Error) {
 
 fn is_addition(change: Change) -> Bool { change.action is :add(_, _) | :add_until(_, _, _) }
 
-pub fn add(buoy: Str, setting: Setting, value: Value) -> CommandId {
+pub fn add(buoy: Str, setting: Setting, value: Value, deadline: Moment?) -> CommandId {
+  action: Action = match deadline {
+    some(due) => :add_until(setting, value, due)
+    none => :add(setting, value)
+  }
+
   in_turn(buoy, turn => {
-    :added(id) = execute(turn, :add(setting, value)) else panic("adding a command gives its id")
+    :added(id) = execute(turn, action) else panic("adding a command gives its id")
     id
   })
 }
@@ -42,12 +47,25 @@ pub fn deliver<E>(buoy: Str, applied: CommandId, send: fn(Command) fails E) -> C
   claim before execute(turn, action) { turn.buoy == buoy and action == :pull(applied) }
   claim if succeeds { last execute returned :pulled(next) and result == next?.id }
 
-  in_turn(buoy, turn => {
-    :pulled(pulled) = execute(turn, :pull(applied)) else panic("a pull gives the next command")
-    next = try pulled
-    send(next.command())
-    some(next.id)
-  })
+  loop {
+    match in_turn(buoy, turn => pull_and_send(turn, applied, send)) {
+      :sent(id) => return id
+      :nothing_pending => return none
+      :expired => {}  // The next pull takes it out of the queue.
+    }
+  }
+}
+
+type Delivery = sent(CommandId) | nothing_pending | expired
+
+fn pull_and_send<E>(turn: Turn, applied: CommandId, send: fn(Command) fails E) -> Delivery {
+  :pulled(pulled) = execute(turn, :pull(applied)) else panic("a pull gives the next command")
+  next = pulled else return :nothing_pending
+
+  // Its deadline may have come while the pull was being saved.
+  if next.has_expired(Clock.now()) { return :expired }
+  send(next.command())
+  :sent(next.id)
 }
 
 // Returns the commands that were dropped.
@@ -86,12 +104,14 @@ fn execute(turn: Turn, action: Action) -> Outcome {
 
 // Returns a copy of the queue, once the changes that were waiting for its turn are over.
 pub fn queue_of(buoy: Str) -> Queue {
-  in_turn(buoy, _ => {})  // The turn isn't kept, or the buoy would wait for other listings.
+  // The time is read in the turn, so that a command which has expired by then can't still end in
+  // some other way. The turn isn't kept, or the buoy would wait for other listings.
+  now = in_turn(buoy, _ => Clock.now())
 
   // A copy that there's no room to hand over stays with the engine, and leaves the buoys no memory.
   // So copies are made one at a time, and only if they fit.
   copied = slots.run_when_free_by_size("copy", max_bytes, max_bytes, max_wait_for_copy, () => {
-    state_machine.look_up(Engine, Query { buoy, max_bytes: room_for_copy() })
+    state_machine.look_up(Engine, Query { buoy, at: now, max_bytes: room_for_copy() })
   }) else fail error.new(503, "other queues are being copied")
 
   copied else fail error.new(507, "there's no room to copy the queue")
