@@ -1,21 +1,23 @@
-// The state that's saved, which is a queue for each buoy. Nothing here waits, and a panic would end
-// the server.
+// The state that's saved, which is a queue and a history for each buoy. Nothing here waits, and a
+// panic would end the server.
 must only panic explicitly
 
 import bytes { Bytes }
 import server/state_machine
 import ./buoy_queue { Queue, Refusal }
 import ./command { CommandId, Pending, Setting, Value }
+import ./endings
+import ./history { History }
 
-pub type Fleet { queues: Map<Text, Queue> = Map() }
+pub type Fleet { queues: Map<Text, Queue> = Map(), histories: Map<Text, History> = Map() }
 
 // A snapshot's rows are copied as they're written and read back, and if memory is too short for
 // that the server ends. A whole queue can take 4 MB, so a long one is saved as several rows.
-const commands_per_row = 16
+const items_per_row = 16
 
-// Some of a queue's commands. Rows used to hold whole queues, and the version stops a build from
-// that time, which would keep only the last part of each.
-pub data Part { buoy: Text, queue: Queue }
+// Some of a buoy's commands and some of its history. Rows used to hold whole queues, and the
+// version stops a build from that time, which would keep only the last part of each.
+pub data Part { buoy: Text, queue: Queue, history: History = History.new() }
 
 pub Part is Bytes {
   is_saved = true
@@ -29,9 +31,15 @@ pub Fleet is state_machine.InRows {
 
   fn each_row(self, save: fn(take Part)) {
     for buoy, queue in @queues {
+      past = @history_of(buoy)
+
       // An empty queue has a row too, for its ids.
-      for first in 0..max(queue.pending.size, 1) by commands_per_row {
-        save(Part { buoy, queue: queue.part(first, commands_per_row) })
+      for first in 0..max(max(queue.pending.size, past.lines.size), 1) by items_per_row {
+        save(Part {
+          buoy,
+          queue: queue.part(min(first, queue.pending.size), items_per_row),
+          history: past.part(min(first, past.lines.size), items_per_row),
+        })
       }
     }
   }
@@ -48,6 +56,8 @@ pub Fleet is state_machine.InRows {
       some(earlier) => buoy_queue.join(earlier, row.queue) else panic("a snapshot's rows don't fit")
       none => row.queue
     }
+
+    @histories.get_or_insert(row.buoy, History.new()).restore(row.history)
   }
 }
 
@@ -62,6 +72,7 @@ pub type Action =
   | resume_after(applied: CommandId)
   | withdraw(id: CommandId)
   | add_until(setting: Setting, value: Value, deadline: Moment)
+  | report(applied: CommandId, heard: Moment)  // A pull that a buoy asked for at that time.
 
 // The dropped commands are handed over without a copy, which there may be no memory for.
 pub type Outcome =
@@ -77,6 +88,8 @@ pub data Query { buoy: Text, at: Moment, max_bytes: Size }
 pub fn new() -> Fleet { Fleet {} }
 
 pub fn Fleet.queue_of(self, buoy: Text) -> Queue { @queues.get(buoy) else Queue.new() }
+
+pub fn Fleet.history_of(self, buoy: Text) -> History { @histories.get(buoy) else History.new() }
 
 pub fn Fleet.look_up(self, query: Query) -> Queue? {
   claim if result is some(copied) { copied == @queue_of(query.buoy).as_of(query.at) }
@@ -115,23 +128,35 @@ pub fn Fleet.apply(edit self, change: Change) -> Outcome fails Refusal {
 
   // An acknowledgement is never forgotten, and what it covers is no longer pending.
   claim @queue_of(change.buoy).last_acknowledged >= was.last_acknowledged
-  claim if succeeds and change.action is :pull(applied) {
+  claim if succeeds and change.action is :pull(applied) | :report(applied, _) {
     every waiting in @queue_of(change.buoy).pending { waiting.id > applied }
   }
 
   edit queue = @queues.get_or_insert(change.buoy, Queue.new())
   now = change.at else return act(edit queue, change.action)
 
+  edit past = @histories.get_or_insert(change.buoy, History.new())
+  past.record(endings.expired_by(now, queue))
   queue.expire(now)
-  if change.action is :add_until(_, _, deadline) and deadline <= now { fail Refusal.too_late }
-  act(edit queue, change.action)
+  act_and_record(edit queue, edit past, change.action, now)
+}
+
+fn act_and_record(edit queue: Queue, edit past: History, action: Action, now: Moment) -> Outcome
+    fails Refusal {
+  if action is :add_until(_, _, deadline) and deadline <= now { fail Refusal.too_late }
+
+  ended = endings.caused_by(action, now, queue)
+  outcome = act(edit queue, action)
+  past.record(ended)
+  if action is :report(applied, heard) { past.hear(applied, heard) }
+  outcome
 }
 
 fn act(edit queue: Queue, action: Action) -> Outcome fails Refusal {
   match action {
     :add(setting, value) => :added(queue.add(setting, value))
     :add_until(setting, value, deadline) => :added(queue.add(setting, value, deadline))
-    :pull(applied) => :pulled(queue.pull(applied))
+    :pull(applied) | :report(applied, _) => :pulled(queue.pull(applied))
     :resume_after(applied) => :resumed(Frozen.of(queue.resume_after(applied)))
     :withdraw(id) => :withdrawn(queue.withdraw(id))
   }
@@ -143,7 +168,7 @@ spec fn refusal_for(change: Change, queue: Queue) -> Refusal? {
     :add(_, _) | :add_until(_, _, _) if queue.last_queued == u32.max_value() => :out_of_ids
     :add(setting, _) | :add_until(setting, _, _) if not has_room_for(setting, queue) =>
       :too_many_settings
-    :pull(applied) if applied > queue.last_sent => :unknown_id
+    :pull(applied) | :report(applied, _) if applied > queue.last_sent => :unknown_id
     :resume_after(applied) if applied <= queue.last_sent => :not_ahead
     :resume_after(applied) if applied > queue.last_queued + 1_000_000 => :too_far
     :withdraw(id) if not queue.pending.any(waiting => waiting.id == id) => :not_pending
@@ -163,7 +188,7 @@ spec fn has_taken_effect(action: Action, outcome: Outcome, was: Queue, now: Queu
     :add_until(setting, value, deadline) => {
       outcome is :added(id) and has_added(Pending { id, setting, value, deadline }, was, now)
     }
-    :pull(applied) => {
+    :pull(applied) | :report(applied, _) => {
       outcome is :pulled(next)
         and next == now.pending.first()
         and now.pending == was.pending.filter(each => each.id != applied)

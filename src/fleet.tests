@@ -18,7 +18,7 @@ fn restored(rows: [List<u8>]) -> Fleet {
 fn fleet_with(command_count: Int, value: Value) -> Fleet {
   var fleet = new()
   for buoy in ["argo", "nemo"] {
-    _ = fleet.apply(Change { buoy, action: :resume_after(57) })
+    _ = fleet.apply(Change { buoy, action: :resume_after(57), at: second(0) })
     for n in 0..command_count {
       _ = fleet.apply(Change { buoy, action: :add("s{n}", value) })
     }
@@ -31,6 +31,18 @@ fn fleet_with(command_count: Int, value: Value) -> Fleet {
 test "a snapshot gives back the same queues, however long they are" {
   fleet = fleet_with(each(0, 1, 15, 16, 17, 32, 33, 1000), "500")
   expect restored(fleet.rows()) == fleet
+}
+
+test "a snapshot gives back the same history, whether it's longer or shorter than the queue" {
+  var fleet = fleet_with(each(0, 17), "500")
+  for n in 0..each(0, 16, 17, 1001) {
+    _ = fleet.act_at(second(n), :add_until("depth", "{n}", second(9999)))
+  }
+
+  _ = fleet.act_at(second(2000), :report(0, second(1999)))
+  again = restored(fleet.rows())
+  expect again.history_of("argo") == fleet.history_of("argo")
+  expect again.queue_of("argo") == fleet.queue_of("argo")
 }
 
 test "a snapshot's rows are small, even if the queues aren't" {
@@ -51,6 +63,7 @@ test "a row from before queues were saved in parts still loads" {
     "62446172676f84794eb06f28e483e6183a1839183ba203d85d9491d1c8183a43353030427330183b43353030427331"
   ) else panic("that's hex")
   expect restored([row]).queue_of("argo") == fleet_with(2, "500").queue_of("argo")
+  expect restored([row]).history_of("argo") == History.new()
 }
 
 test "a queue that was resumed to the last id, before that was refused, keeps its ids" {
@@ -124,4 +137,13 @@ test "a copy leaves out the expired commands, which needn't fit" {
   _ = fleet.act_at(second(1), :add_until("depth", "500", second(9)))
   expect fleet.look_up(Query { buoy: "argo", at: second(8), max_bytes: 0 }) is none
   expect fleet.look_up(Query { buoy: "argo", at: second(9), max_bytes: 0 })?.pending == []
+}
+
+test "changes that an earlier build logged leave no history" {
+  var fleet = new()
+  actions: List<Action> = [:add("depth", "500"), :add("depth", "900"), :pull(0), :pull(2)]
+  for action in actions { _ = fleet.apply(Change { buoy: "argo", action }) }
+
+  expect fleet.queue_of("argo").last_acknowledged == 2
+  expect fleet.history_of("argo") == History.new()
 }

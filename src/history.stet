@@ -1,5 +1,4 @@
-// What became of the commands that have left one buoy's queue. Other modules can't write its
-// fields.
+// What became of the commands that have left one buoy's queue.
 must only panic explicitly
 
 import bytes { Bytes }

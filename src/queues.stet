@@ -44,22 +44,26 @@ pub fn add(buoy: Str, setting: Setting, value: Value, deadline: Moment?) -> Comm
 // Records the last id that the buoy applied, and passes its next command to `send`, which has to
 // write it to the socket before it returns. Returns that command's id, or none if there isn't one.
 pub fn deliver<E>(buoy: Str, applied: CommandId, send: fn(Command) fails E) -> CommandId? {
-  claim before execute(turn, action) { turn.buoy == buoy and action == :pull(applied) }
+  claim before execute(turn, action) {
+    turn.buoy == buoy and (action is :report(id, _) and id == applied or action == :pull(0))
+  }
+
   claim if succeeds { last execute returned :pulled(next) and result == next?.id }
 
+  var pull: Action = :report(applied, Clock.now())
   loop {
-    match in_turn(buoy, turn => pull_and_send(turn, applied, send)) {
+    match in_turn(buoy, turn => pull_and_send(turn, pull, send)) {
       :sent(id) => return id
       :nothing_pending => return none
-      :expired => {}  // The next pull takes it out of the queue.
+      :expired => pull = :pull(0)  // This takes it out of the queue, and acknowledges nothing.
     }
   }
 }
 
 type Delivery = sent(CommandId) | nothing_pending | expired
 
-fn pull_and_send<E>(turn: Turn, applied: CommandId, send: fn(Command) fails E) -> Delivery {
-  :pulled(pulled) = execute(turn, :pull(applied)) else panic("a pull gives the next command")
+fn pull_and_send<E>(turn: Turn, pull: Action, send: fn(Command) fails E) -> Delivery {
+  :pulled(pulled) = execute(turn, pull) else panic("a pull gives the next command")
   next = pulled else return :nothing_pending
 
   // Its deadline may have come while the pull was being saved.
