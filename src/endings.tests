@@ -1,6 +1,6 @@
 // Compares a buoy's queue and history with a slow model of the ticket's words.
 import ./buoy_queue { Refusal }
-import ./fleet { Change, Fleet, Outcome }
+import ./fleet { Change, Query }
 import ./history { Reach }
 
 // With so few settings, ids and seconds, random steps often meet.
@@ -119,6 +119,8 @@ test "a queue and its history agree with a model that keeps every command" (step
       :resume(back) => :resume_after(model.id_at(back))
       :wait(seconds) => {
         model.wait(seconds)
+        query = Query { buoy: "argo", subject: :history, at: model.now, max_bytes: 1 << 20 }
+        expect state.look_up(query) is some(:history(shown)) and shown.lines == model.lines()
         continue
       }
     }

@@ -81,9 +81,16 @@ pub type Outcome =
   | resumed(dropped: Frozen<List<Pending>>)
   | withdrawn(was_sent: Bool)
 
-// Asks for a copy of a buoy's queue as it is at that time, unless it holds more than that many
-// bytes.
-pub data Query { buoy: Text, at: Moment, max_bytes: Size }
+// Asks for a copy of a buoy's queue or history as it is at that time, unless it holds more than
+// that many bytes.
+pub data Query { buoy: Text, subject: Subject, at: Moment, max_bytes: Size }
+
+pub table Subject | max_bytes: Size {
+  queue           | buoy_queue.max_bytes
+  history         | history.max_bytes
+}
+
+pub type View = queue(Queue) | history(History)
 
 pub fn new() -> Fleet { Fleet {} }
 
@@ -91,12 +98,26 @@ pub fn Fleet.queue_of(self, buoy: Text) -> Queue { @queues.get(buoy) else Queue.
 
 pub fn Fleet.history_of(self, buoy: Text) -> History { @histories.get(buoy) else History.new() }
 
-pub fn Fleet.look_up(self, query: Query) -> Queue? {
+pub fn Fleet.look_up(self, query: Query) -> View? {
+  match query.subject {
+    :queue => :queue(try @copy_queue(query))
+    :history => :history(try @copy_history(query))
+  }
+}
+
+fn Fleet.copy_queue(self, query: Query) -> Queue? {
   claim if result is some(copied) { copied == @queue_of(query.buoy).as_of(query.at) }
   claim (result is none) == (@queue_of(query.buoy).byte_count(query.at) > query.max_bytes)
 
   queue = @queues.get(query.buoy) else return Queue.new()
   if queue.byte_count(query.at) <= query.max_bytes { queue.as_of(query.at) } else { none }
+}
+
+// The copy has the lines that the next change will record for the commands that have expired.
+fn Fleet.copy_history(self, query: Query) -> History? {
+  var past = @history_of(query.buoy)
+  if @queues.get(query.buoy) is some(queue) { past.record(endings.expired_by(query.at, queue)) }
+  if past.byte_count() <= query.max_bytes { past } else { none }
 }
 
 pub fn Fleet.apply(edit self, change: Change) -> Outcome fails Refusal {

@@ -77,10 +77,12 @@ test "a queue that was resumed to the last id, before that was refused, keeps it
 
 test "a queue is only copied if it fits" {
   fleet = fleet_with(2, "500")
-  expect fleet.look_up(Query { buoy: "argo", at: second(0), max_bytes: 10 })
+  expect fleet.copy_queue(Query { buoy: "argo", subject: :queue, at: second(0), max_bytes: 10 })
     == fleet.queue_of("argo")
-  expect fleet.look_up(Query { buoy: "argo", at: second(0), max_bytes: 9 }) is none
-  expect fleet.look_up(Query { buoy: "stranger", at: second(0), max_bytes: 0 }) == Queue.new()
+  expect fleet.copy_queue(Query { buoy: "argo", subject: :queue, at: second(0), max_bytes: 9 })
+    is none
+  expect fleet.copy_queue(Query { buoy: "stranger", subject: :queue, at: second(0), max_bytes: 0 })
+    == Queue.new()
 }
 
 fn second(n: Int) -> Moment { Moment.from_seconds(n) }
@@ -135,8 +137,14 @@ test "an expired command doesn't count toward the thousand, and can't be withdra
 test "a copy leaves out the expired commands, which needn't fit" {
   var fleet = new()
   _ = fleet.act_at(second(1), :add_until("depth", "500", second(9)))
-  expect fleet.look_up(Query { buoy: "argo", at: second(8), max_bytes: 0 }) is none
-  expect fleet.look_up(Query { buoy: "argo", at: second(9), max_bytes: 0 })?.pending == []
+  expect fleet.copy_queue(Query { buoy: "argo", subject: :queue, at: second(8), max_bytes: 0 })
+    is none
+  expect fleet.copy_queue(Query {
+    buoy: "argo",
+    subject: :queue,
+    at: second(9),
+    max_bytes: 0,
+  })?.pending == []
 }
 
 test "changes that an earlier build logged leave no history" {
@@ -146,4 +154,12 @@ test "changes that an earlier build logged leave no history" {
 
   expect fleet.queue_of("argo").last_acknowledged == 2
   expect fleet.history_of("argo") == History.new()
+}
+
+test "a history is only copied if it fits, with its unsaved expiries" {
+  var fleet = new()
+  _ = fleet.act_at(second(1), :add_until("depth", "500", second(9)))
+  query = Query { buoy: "argo", subject: :history, at: second(9), max_bytes: 8 }
+  expect fleet.copy_history(query)?.lines.size == 1
+  expect fleet.copy_history(Query { ..query, max_bytes: 7 }) is none
 }

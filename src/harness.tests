@@ -50,6 +50,13 @@ pub fn ask(request: Str, operator: Str = "ann") -> Text {
   reply.utf8_lossy().trim_end()
 }
 
+// Asks for a history, and returns its lines with T in place of each time.
+pub fn untimed_history(buoy: Str) -> List<Text> {
+  ask("history {buoy}").lines().map(line => {
+    line.split(' ').map(word => if utc.parse(word) is none { Text(word) } else { "T" }).join(" ")
+  })
+}
+
 pub fn hello(buoy: Str, applied: u32) -> List<u8> { frame.encode(:hello(applied, token_of(buoy))) }
 
 // Drops the named link if it's open, and makes a new one to the buoys' port.

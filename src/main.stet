@@ -51,10 +51,10 @@ claim before queues.deliver(_, _, _) inside seats.while_seated { true }
 
 // Only these two reach the queues, and each claims that its caller has signed in.
 claim never uses queues.execute except [buoys.serve, operators.handle_connection]
-claim never uses queues.queue_of except [operators.handle_connection]
+claim never uses queues.view except [operators.handle_connection]
 
 // There's no other way to change a queue, or to make a frame.
-claim never uses Engine except [queues.execute, queues.queue_of, queues.run]
+claim never uses Engine except [queues.execute, queues.view, queues.run]
 claim never uses state_machine.execute except [queues.execute]
 
 claim never uses state_machine.call_all except [

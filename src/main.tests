@@ -37,6 +37,8 @@ test "a bad line closes the connection, and the lines after it aren't run" {
       "queue_until argo depth 500",
       "queue_until argo 2099-02-29T00:00:00Z depth 500",
       "queue_until argo 2099-01-01T00:00:00Z mission {"m".repeat(4097)}",
+      "history",
+      "history argo 5",
       "withdraw argo",
       "withdraw argo depth",
       "withdraw argo 1 2",
@@ -203,6 +205,7 @@ test "a buoy that has no token can't be given commands" {
   with_server(() => {
     expect ask("queue agro depth 500") == "error unknown_buoy"
     expect ask("list agro") == "error unknown_buoy"
+    expect ask("history agro") == "error unknown_buoy"
     expect ask("withdraw agro 1") == "error unknown_buoy"
   })
 }

@@ -4,9 +4,10 @@ import net
 import tasks
 import server/listener
 import ./access { Access }
-import ./buoy_queue { Queue, Refusal }
+import ./buoy_queue { Refusal }
 import ./command { CommandId, Pending, Setting, Value }
-import ./fleet { Action }
+import ./fleet { Action, Subject, View }
+import ./history { Line }
 import ./queues
 import ./utc
 
@@ -21,11 +22,11 @@ data Request { buoy: Text, verb: Verb }
 
 type Verb =
   | queue(setting: Setting, value: Value, deadline: Moment?)
-  | list
+  | show(Subject)
   | resume(applied: CommandId)
   | withdraw(id: CommandId)
 
-type Reply = line(Text) | listing(Queue) | dropped(Frozen<List<Pending>>)
+type Reply = line(Text) | view(View) | dropped(Frozen<List<Pending>>)
 
 fn parse_request(line: [u8]) -> Request? {
   text = try line.utf8()
@@ -40,7 +41,8 @@ fn parse_request(line: [u8]) -> Request? {
       deadline = try utc.parse(time)
       :queue(try Setting.of(setting), try Value.of(words[4..].join(" ")), deadline)
     }
-    ["list", _] => :list
+    ["list", _] => :show(:queue)
+    ["history", _] => :show(:history)
     ["resume", _, id] => :resume(try parse_id(id))
     ["withdraw", _, id] => :withdraw(try parse_id(id))
     else => return none
@@ -54,7 +56,7 @@ fn parse_id(word: Str) -> CommandId? { u32.of(try word.parse_digits(10)) }
 pub fn handle_connection(edit connection: listener.Connection, tokens: Access) {
   // Nothing is changed or listed until an operator has signed in on this connection.
   claim before queues.execute(_, _) { last Access.check_operator returned :valid(_) }
-  claim before queues.queue_of(_) { last Access.check_operator returned :valid(_) }
+  claim before queues.view(_, _) { last Access.check_operator returned :valid(_) }
 
   // A change is the one that the latest whole line asked for, and is for a buoy that has a token.
   claim before parse_request(line) {
@@ -100,7 +102,7 @@ spec fn asks_for(request: Request, buoy: Str, action: Action) -> Bool {
     :queue(setting, value, some(due)) => action == :add_until(setting, value, due)
     :resume(applied) => action == :resume_after(applied)
     :withdraw(id) => action == :withdraw(id)
-    :list => false
+    :show(_) => false
   }
 }
 
@@ -155,7 +157,7 @@ fn carry_out(request: Request) -> Reply {
   match request.verb {
     :queue(setting, value, deadline) =>
       :line("ok {queues.add(request.buoy, setting, value, deadline)}\n")
-    :list => :listing(queues.queue_of(request.buoy))
+    :show(subject) => :view(queues.view(request.buoy, subject))
     :resume(applied) => :dropped(queues.resume_after(request.buoy, applied))
     :withdraw(id) =>
       :line(if queues.withdraw(request.buoy, id) { "ok sent\n" } else { "ok unsent\n" })
@@ -167,7 +169,7 @@ fn carry_out(request: Request) -> Reply {
 fn send_reply(edit connection: listener.Connection, reply: Reply) {
   match reply {
     :line(text) => connection.send(text)
-    :listing(queue) => {
+    :view(:queue(queue)) => {
       connection.send(
         "ok {queue.pending.size} pending, last acknowledged {queue.last_acknowledged}\n"
       )
@@ -175,6 +177,11 @@ fn send_reply(edit connection: listener.Connection, reply: Reply) {
         status = if queue.was_sent(waiting.id) { "sent" } else { "waiting" }
         connection.send(line_for(waiting, status))
       }
+    }
+    :view(:history(past)) => {
+      heard = past.last_heard.map(utc.format) else "unknown"
+      connection.send("ok {past.lines.size} ended, last heard {heard}\n")
+      for ended in past.lines { connection.send(history_line_for(ended)) }
     }
     :dropped(commands) => {
       connection.send("ok {commands.size} dropped\n")
@@ -186,6 +193,11 @@ fn send_reply(edit connection: listener.Connection, reply: Reply) {
 fn line_for(listed: Pending, status: Str) -> Text {
   suffix = if listed.deadline is some(due) { "/{utc.format(due)}" } else { "" }
   "{listed.id} {status}{suffix} {listed.setting} {listed.value}\n"
+}
+
+fn history_line_for(ended: Line) -> Text {
+  outcome = "{utc.format(ended.at)} {ended.ending.name} {ended.reach.name}"
+  "{ended.id} {outcome} {ended.setting} {ended.value}\n"
 }
 
 // The listener calls this whenever a connection ends, unless handle_connection returned normally.

@@ -59,6 +59,18 @@ test "a listing shows what became of a request that got no reply" {
   })
 }
 
+test "a history shows what became of a request that got no reply" {
+  with_server(() => {
+    expect ask("queue argo depth 500") == "ok 1"
+    replies = call_while_turn_is_taken([
+      Call { from: "127.0.0.1", line: "withdraw argo 1", hangs_up: true },
+      Call { from: "127.0.0.1", line: "history argo" },
+    ])
+
+    expect replies[1].starts_with("ok 1 ended") and replies[1].ends_with("withdrawn sent depth 500")
+  })
+}
+
 test "a request that got no reply doesn't replace a later one from another address" {
   with_server(() => {
     replies = call_while_turn_is_taken([

@@ -4,14 +4,14 @@ import runtime
 import server/config
 import server/slots
 import server/state_machine
-import ./buoy_queue { Queue, Refusal, max_bytes }
+import ./buoy_queue { Refusal, max_bytes }
 import ./command { Command, CommandId, Pending, Setting, Value }
-import ./fleet { Action, Change, Fleet, Outcome, Query }
+import ./fleet { Action, Change, Fleet, Outcome, Query, Subject, View }
 import ./turns { Turn, in_turn }
 
 const max_wait_for_copy = 15s
 
-pub shared port Engine = state_machine.Machine<Fleet, Change, Query, Outcome, Refusal, Queue?>
+pub shared port Engine = state_machine.Machine<Fleet, Change, Query, Outcome, Refusal, View?>
 
 // Loads the queues from the folder, and keeps them there while `serve` runs.
 pub fn run(folder: Path, serve: concurrent fn() fails error.Error) {
@@ -106,8 +106,9 @@ fn execute(turn: Turn, action: Action) -> Outcome {
   state_machine.execute(Engine, Change { buoy: turn.buoy, action, at: Clock.now() })
 }
 
-// Returns a copy of the queue, once the changes that were waiting for its turn are over.
-pub fn queue_of(buoy: Str) -> Queue {
+// Returns a copy of the queue or the history, once the changes that were waiting for the buoy's
+// turn are over.
+pub fn view(buoy: Str, subject: Subject) -> View {
   // The time is read in the turn, so that a command which has expired by then can't still end in
   // some other way. The turn isn't kept, or the buoy would wait for other listings.
   now = in_turn(buoy, _ => Clock.now())
@@ -115,15 +116,20 @@ pub fn queue_of(buoy: Str) -> Queue {
   // A copy that there's no room to hand over stays with the engine, and leaves the buoys no memory.
   // So copies are made one at a time, and only if they fit.
   copied = slots.run_when_free_by_size("copy", max_bytes, max_bytes, max_wait_for_copy, () => {
-    state_machine.look_up(Engine, Query { buoy, at: now, max_bytes: room_for_copy() })
+    state_machine.look_up(Engine, Query {
+      buoy,
+      subject,
+      at: now,
+      max_bytes: room_for_copy(subject),
+    })
   }) else fail error.new(503, "other queues are being copied")
 
-  copied else fail error.new(507, "there's no room to copy the queue")
+  copied else fail error.new(507, "there's no room for the copy")
 }
 
 // The engine's copy and the caller's may be held at once, and this leaves room for a third. When
 // memory is short, the runtime still lets a connection have about a 70th of the limit.
-fn room_for_copy() -> Size {
-  limit = runtime.read(:memory_limit) else return max_bytes
-  if config.has_memory_for_growth(3 * max_bytes) { max_bytes } else { limit / 256 }
+fn room_for_copy(subject: Subject) -> Size {
+  limit = runtime.read(:memory_limit) else return subject.max_bytes
+  if config.has_memory_for_growth(3 * subject.max_bytes) { subject.max_bytes } else { limit / 256 }
 }
