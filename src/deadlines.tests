@@ -3,12 +3,14 @@ import fake_net
 import runtime
 import sim
 import tasks
-import server/scenarios { kill, power_loss, send_sigterm, set_disk_fault, start, write_bytes }
+import server/scenarios {
+  kill, move_clock, power_loss, send_sigterm, set_disk_fault, start, wait, write_bytes,
+}
 import ./command { Command }
 import ./frame
 import ./harness {
-  acknowledge, ask, deadline_in, hello, redial, state_after, surface, token_of, wait_until,
-  with_server,
+  acknowledge, ask, deadline_in, hello, redial, state_after, surface, token_of, untimed_history,
+  wait_until, with_server,
 }
 import ./utc
 
@@ -139,5 +141,58 @@ test "when memory is short, a command with a deadline can't be queued either" {
   with_server(() => {
     runtime.simulate_memory_shortage(true)
     expect ask("queue_until argo 2099-01-01T00:00:00Z depth 500") == "error try_later"
+  })
+}
+
+test "setting the clock back doesn't revive a command that was seen to have expired" {
+  with_server(() => {
+    (deadline, written) = deadline_in(10s)
+    expect ask("queue_until argo {written} depth 500") == "ok 1"
+    wait_until(deadline + 1s)
+    _ = ask(each("list argo", "history argo", "withdraw argo 1"))
+
+    move_clock(-1h)
+    power_loss()
+    start([])
+    expect surface("link", "argo", 0) == "done, closed"
+    expect ask("history argo").lines()[1..] == ["1 {written} expired unsent depth 500"]
+  })
+}
+
+test "setting the clock back delays an expiry that nobody has seen" {
+  with_server(() => {
+    (deadline, written) = deadline_in(10s)
+    expect ask("queue_until argo {written} depth 500") == "ok 1"
+    wait_until(deadline + 1s)
+    move_clock(-1h)
+    expect surface("link", "argo", 0) == "1 depth 500"
+  })
+}
+
+test "an expiry is shown while the disk is full or memory is short, and gets one line" {
+  with_server(() => {
+    (deadline, written) = deadline_in(10s)
+    expect ask("queue_until argo {written} depth 500") == "ok 1"
+    if each(true, false) { set_disk_fault(:full) } else { runtime.simulate_memory_shortage(true) }
+    wait_until(deadline)
+    expect ask("list argo") == "ok 0 pending, last acknowledged 0"
+    expect untimed_history("argo")[1..] == ["1 T expired unsent depth 500"]
+
+    set_disk_fault(:ok)
+    wait(10s)
+    expect surface("link", "argo", 0) == "done, closed"
+    expect untimed_history("argo")[1..] == ["1 T expired unsent depth 500"]
+  })
+}
+
+test "whatever fails, looking at an expired command doesn't get outcome_unknown or add a line" {
+  with_server(() => {
+    (deadline, written) = deadline_in(10s)
+    expect ask("queue_until argo {written} depth 500") == "ok 1"
+    wait_until(deadline)
+    replies = simulate(() => tasks.all(() => ask("list argo"), () => ask("history argo", "bob")))
+
+    expect not (replies.0 + replies.1).contains("outcome_unknown")
+    expect ask("history argo").lines()[1..] == ["1 {written} expired unsent depth 500"]
   })
 }

@@ -32,5 +32,6 @@ fn ending_of(waiting: Pending, action: Action) -> Ending? {
     :pull(applied) | :report(applied, _) => if waiting.id == applied { :done } else { none }
     :resume_after(applied) => if waiting.id <= applied { :dropped } else { none }
     :withdraw(id) => if waiting.id == id { :withdrawn } else { none }
+    :expire => none
   }
 }

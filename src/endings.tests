@@ -120,7 +120,7 @@ test "a queue and its history agree with a model that keeps every command" (step
       :wait(seconds) => {
         model.wait(seconds)
         query = Query { buoy: "argo", subject: :history, at: model.now, max_bytes: 1 << 20 }
-        expect state.look_up(query) is some(:history(shown)) and shown.lines == model.lines()
+        expect state.look_up(query).view is some(:history(shown)) and shown.lines == model.lines()
         continue
       }
     }

@@ -73,6 +73,7 @@ pub type Action =
   | withdraw(id: CommandId)
   | add_until(setting: Setting, value: Value, deadline: Moment)
   | report(applied: CommandId, heard: Moment)  // A pull that a buoy asked for at that time.
+  | expire                                     // Does only what every change begins with.
 
 // The dropped commands are handed over without a copy, which there may be no memory for.
 pub type Outcome =
@@ -80,6 +81,7 @@ pub type Outcome =
   | pulled(Pending?)
   | resumed(dropped: Frozen<List<Pending>>)
   | withdrawn(was_sent: Bool)
+  | expired
 
 // Asks for a copy of a buoy's queue or history as it is at that time, unless it holds more than
 // that many bytes.
@@ -92,13 +94,22 @@ pub table Subject | max_bytes: Size {
 
 pub type View = queue(Queue) | history(History)
 
+// There's no view if it would have been too large.
+pub data Finding { view: View?, has_unsaved_expiry: Bool }
+
 pub fn new() -> Fleet { Fleet {} }
 
 pub fn Fleet.queue_of(self, buoy: Text) -> Queue { @queues.get(buoy) else Queue.new() }
 
 pub fn Fleet.history_of(self, buoy: Text) -> History { @histories.get(buoy) else History.new() }
 
-pub fn Fleet.look_up(self, query: Query) -> View? {
+pub fn Fleet.look_up(self, query: Query) -> Finding {
+  has_unsaved_expiry = @queues.get(query.buoy) is some(queue)
+    and queue.pending.any(waiting => waiting.has_expired(query.at))
+  Finding { view: @view(query), has_unsaved_expiry }
+}
+
+fn Fleet.view(self, query: Query) -> View? {
   match query.subject {
     :queue => :queue(try @copy_queue(query))
     :history => :history(try @copy_history(query))
@@ -180,6 +191,7 @@ fn act(edit queue: Queue, action: Action) -> Outcome fails Refusal {
     :pull(applied) | :report(applied, _) => :pulled(queue.pull(applied))
     :resume_after(applied) => :resumed(Frozen.of(queue.resume_after(applied)))
     :withdraw(id) => :withdrawn(queue.withdraw(id))
+    :expire => :expired
   }
 }
 
@@ -230,6 +242,7 @@ spec fn has_taken_effect(action: Action, outcome: Outcome, was: Queue, now: Queu
         and now.pending == was.pending.filter(each => each.id != id)
         and now.has_same_ids(was)
     }
+    :expire => outcome is :expired and now == was
   }
 }
 

@@ -102,16 +102,20 @@ spec fn asks_for(request: Request, buoy: Str, action: Action) -> Bool {
     :queue(setting, value, some(due)) => action == :add_until(setting, value, due)
     :resume(applied) => action == :resume_after(applied)
     :withdraw(id) => action == :withdraw(id)
-    :show(_) => false
+    :show(_) => action == :expire
   }
 }
 
 spec fn is_error(reply: Reply) -> Bool { reply is :line(text) and text.starts_with("error ") }
 
+// Saving an expiry doesn't count, since the command had expired anyway.
 spec fn has_changed_nothing() -> Bool {
-  queues.execute never returned _ and every queues.execute failed problem {
-    if problem is error.Error(failure) { failure.effect is :not_applied }
-  }
+  every queues.execute(_, action) returned _ { action is :expire }
+    and every queues.execute(_, action) failed problem {
+      if action is not :expire and problem is error.Error(failure) {
+        failure.effect is :not_applied
+      }
+    }
 }
 
 spec fn confirms_withdrawal(reply: Reply) -> Bool {

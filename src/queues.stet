@@ -6,12 +6,12 @@ import server/slots
 import server/state_machine
 import ./buoy_queue { Refusal, max_bytes }
 import ./command { Command, CommandId, Pending, Setting, Value }
-import ./fleet { Action, Change, Fleet, Outcome, Query, Subject, View }
+import ./fleet { Action, Change, Finding, Fleet, Outcome, Query, Subject, View }
 import ./turns { Turn, in_turn }
 
 const max_wait_for_copy = 15s
 
-pub shared port Engine = state_machine.Machine<Fleet, Change, Query, Outcome, Refusal, View?>
+pub shared port Engine = state_machine.Machine<Fleet, Change, Query, Outcome, Refusal, Finding>
 
 // Loads the queues from the folder, and keeps them there while `serve` runs.
 pub fn run(folder: Path, serve: concurrent fn() fails error.Error) {
@@ -115,17 +115,33 @@ pub fn view(buoy: Str, subject: Subject) -> View {
 
   // A copy that there's no room to hand over stays with the engine, and leaves the buoys no memory.
   // So copies are made one at a time, and only if they fit.
-  copied = slots.run_when_free_by_size("copy", max_bytes, max_bytes, max_wait_for_copy, () => {
-    state_machine.look_up(Engine, Query {
-      buoy,
-      subject,
-      at: now,
-      max_bytes: room_for_copy(subject),
-    })
-  }) else fail error.new(503, "other queues are being copied")
+  Finding { view: copied, has_unsaved_expiry } = slots.run_when_free_by_size(
+    "copy",
+    max_bytes,
+    max_bytes,
+    max_wait_for_copy,
+    () => {
+      state_machine.look_up(Engine, Query {
+        buoy,
+        subject,
+        at: now,
+        max_bytes: room_for_copy(subject),
+      })
+    },
+  ) else fail error.new(503, "other queues are being copied")
+
+  // Otherwise, setting the clock back could revive a command that was shown as expired. If the disk
+  // is full, the operator still gets an answer, and a later change saves the expiry.
+  if has_unsaved_expiry {
+    save_expiry(buoy) catch error.Error(failure) {
+      Log.line("couldn't save an expiry for buoy {buoy}: {failure}")
+    }
+  }
 
   copied else fail error.new(507, "there's no room for the copy")
 }
+
+fn save_expiry(buoy: Str) { _ = in_turn(buoy, turn => execute(turn, :expire)) }
 
 // The engine's copy and the caller's may be held at once, and this leaves room for a third. When
 // memory is short, the runtime still lets a connection have about a 70th of the limit.
