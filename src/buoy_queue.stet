@@ -191,6 +191,12 @@ pub fn Queue.as_of(self, now: Moment) -> Queue {
   }
 }
 
+pub fn Queue.free_room_if_empty(edit self) {
+  claim self == old self
+
+  if @pending.is_empty() { @pending.shrink_to_fit() }
+}
+
 // Whether the pending command with this id has been handed out. Only the oldest can have been.
 pub fn Queue.was_sent(self, id: CommandId) -> Bool { id == @last_sent }
 

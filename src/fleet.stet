@@ -9,6 +9,7 @@ import ./command { CommandId, Pending, Setting, Value }
 import ./endings
 import ./history { History }
 
+// A queue from an earlier build has no history until it changes, and so needs no room for one.
 pub type Fleet { queues: Map<Text, Queue> = Map(), histories: Map<Text, History> = Map() }
 
 // A snapshot's rows are copied as they're written and read back, and if memory is too short for
@@ -17,7 +18,7 @@ const items_per_row = 16
 
 // Some of a buoy's commands and some of its history. Rows used to hold whole queues, and the
 // version stops a build from that time, which would keep only the last part of each.
-pub data Part { buoy: Text, queue: Queue, history: History = History.new() }
+pub data Part { buoy: Text, queue: Queue, history: History? = none }
 
 pub Part is Bytes {
   is_saved = true
@@ -31,14 +32,15 @@ pub Fleet is state_machine.InRows {
 
   fn each_row(self, save: fn(take Part)) {
     for buoy, queue in @queues {
-      past = @history_of(buoy)
+      past = @histories.get(buoy)
+      line_count = past?.lines.size else 0
 
       // An empty queue has a row too, for its ids.
-      for first in 0..max(max(queue.pending.size, past.lines.size), 1) by items_per_row {
+      for first in 0..max(max(queue.pending.size, line_count), 1) by items_per_row {
         save(Part {
           buoy,
           queue: queue.part(min(first, queue.pending.size), items_per_row),
-          history: past.part(min(first, past.lines.size), items_per_row),
+          history: past.map(whole => whole.part(min(first, whole.lines.size), items_per_row)),
         })
       }
     }
@@ -52,12 +54,18 @@ pub Fleet is state_machine.InRows {
     claim @queue_of(row.buoy).pending == (old self).queue_of(row.buoy).pending + row.queue.pending
     claim @queue_of(row.buoy).has_same_ids(row.queue)
 
-    @queues[row.buoy] = match @queues.swap_remove(row.buoy) {
+    queue = match @queues.swap_remove(row.buoy) {
       some(earlier) => buoy_queue.join(earlier, row.queue) else panic("a snapshot's rows don't fit")
       none => row.queue
     }
 
-    @histories.get_or_insert(row.buoy, History.new()).restore(row.history)
+    if row.history is some(part) {
+      edit past = @histories.get_or_insert(row.buoy, History.new())
+      past.restore(part)
+      past.make_room(queue.pending.size)
+    }
+
+    @queues[row.buoy] = queue
   }
 }
 
@@ -168,6 +176,7 @@ pub fn Fleet.apply(edit self, change: Change) -> Outcome fails Refusal {
   now = change.at else return act(edit queue, change.action)
 
   edit past = @histories.get_or_insert(change.buoy, History.new())
+  past.make_room(queue.pending.size)
   past.record(endings.expired_by(now, queue))
   queue.expire(now)
   act_and_record(edit queue, edit past, change.action, now)
@@ -181,6 +190,9 @@ fn act_and_record(edit queue: Queue, edit past: History, action: Action, now: Mo
   outcome = act(edit queue, action)
   past.record(ended)
   if action is :report(applied, heard) { past.hear(applied, heard) }
+
+  past.make_room(queue.pending.size)
+  queue.free_room_if_empty()
   outcome
 }
 

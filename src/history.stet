@@ -15,9 +15,9 @@ pub type Excerpt = Text where it.size <= max_excerpt_size
 
 pub data Line {
   id: CommandId,
-  at: Moment,
   ending: Ending,
   reach: Reach,
+  at: Moment,
   setting: Setting,
   value: Excerpt,
 }
@@ -48,6 +48,17 @@ pub fn History.record(edit self, ended: [Line]) {
   kept = ended.last_items(max_lines)
   @lines.remove_range(0, max(@lines.size + kept.size - max_lines, 0))
   @lines.extend(kept)
+}
+
+// Commands end even when memory is short, so the room for their lines is taken beforehand. It grows
+// in powers of two, so that a history takes no more once it's restored than it did before.
+pub fn History.make_room(edit self, pending_count: Size) {
+  claim self == old self
+
+  var room = 1
+  while room < min(@lines.size + pending_count, max_lines) { room *= 2 }
+
+  @lines.reserve(room - @lines.size)
 }
 
 // Notes that the buoy gave this id in a hello or an acknowledgement.

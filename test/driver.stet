@@ -79,7 +79,8 @@ pub fn ask(requests: [Text], line_count: Int = 1) -> List<Text> {
   replies
 }
 
-// Returns the ids of the commands in the reply to a `list` or a `resume`, or none for `try_later`.
+// Returns the ids of the commands in the reply to a `list`, a `resume` or a `history`, or none for
+// `try_later`.
 pub fn ask_for_ids(request: Str) -> List<Int>? {
   var operator = sign_in(), ids = List<Int>()
   operator.socket.add("{request}\n")
@@ -94,9 +95,9 @@ pub fn ask_for_ids(request: Str) -> List<Int>? {
   ids
 }
 
-// Tries to queue 4 MB of commands, and returns the ids of those that were accepted.
-pub fn fill(buoy: Str) -> List<Int> {
-  replies = ask(List.filled_by(1000, n => "queue {buoy} s{n} {"v".repeat(4096)}"))
+// Tries to queue 1,000 commands, and returns the ids of those that were accepted.
+pub fn fill(buoy: Str, value_size: Size = 4096) -> List<Int> {
+  replies = ask(List.filled_by(1000, n => "queue {buoy} s{n} {"v".repeat(value_size)}"))
   replies.filter(reply => reply != "error try_later").map(reply => {
     reply.strip_prefix("ok ")?.to_int() else panic("a command got the reply {reply}")
   })
