@@ -1,8 +1,12 @@
-// One server's life, in order: mistaken resumes, a modem in a loop, a restore from a backup, and a
-// shutdown on a slow disk.
+// One server's life, in order: mistaken resumes, a modem in a loop, a restore from a backup, a
+// shutdown on a slow disk, and then commands that are withdrawn or expire.
 import tasks
-import server/scenarios { close, main_host, send_sigterm, set_disk_fault, start, write_bytes }
-import ./harness { acknowledge, ask, hello, redial, state_after, surface, token_of, with_server }
+import server/scenarios { close, kill, main_host, send_sigterm, set_disk_fault, start, write_bytes }
+import ./frame
+import ./harness {
+  acknowledge, ask, deadline_in, hello, redial, state_after, surface, token_of, transmit,
+  untimed_history, wait_until, with_server,
+}
 
 with scenarios
 
@@ -95,12 +99,147 @@ fn shut_down_on_a_slow_disk() {
   expect ask("list nemo") == "ok 1 pending, last acknowledged 100000\n100002 waiting depth 50"
 }
 
-test "a server keeps its queues through mistaken resumes, a looping modem, a restore and a shutdown" {
+fn history_line(buoy: Str, number: Size) -> Text { ask("history {buoy}").lines()[number] }
+
+fn look_back() {
+  expect untimed_history("argo") == [
+    "ok 2 ended, last heard T",
+    "1 T dropped unsent depth 500",
+    "2000002 T done acknowledged depth 900",
+  ]
+  expect untimed_history("nemo") == [
+    "ok 2 ended, last heard T",
+    "1 T dropped acknowledged rate 10",
+    "100001 T replaced sent depth 900",
+  ]
+}
+
+fn withdraw_a_sent_command() {
+  replaced = history_line("nemo", 2)
+  expect surface("nemo", "nemo", 100_001) == "100002 depth 50"
+  expect ask("withdraw nemo 100002") == "ok sent"
+  expect ask("withdraw nemo 100002") == "error not_pending"
+  close("nemo")
+  expect surface("nemo", "nemo", 100_001) == "done, closed"
+  expect history_line("nemo", 2) == replaced.replace(" sent ", " acknowledged ")
+  expect untimed_history("nemo")[3..] == ["100002 T withdrawn sent depth 50"]
+}
+
+fn withdraw_a_replacement() {
+  expect ask("queue nemo mission reload") == "ok 100003"
+  expect ask("queue nemo mission abort") == "ok 100004"
+  expect ask("withdraw nemo 100003") == "error not_pending"
+  expect ask("withdraw nemo 100004") == "ok unsent"
+  expect ask("queue nemo rate 20") == "ok 100005"
+  kill()
+  start([])
+  expect surface("nemo", "nemo", 100_001) == "100005 rate 20"
+  expect acknowledge("nemo", 100_005) == "done, closed"
+  expect surface("nemo", "nemo", 100_004) == "done, closed"
+  expect untimed_history("nemo")[3..] == [
+    "100002 T withdrawn sent depth 50",
+    "100003 T replaced unsent mission reload",
+    "100004 T withdrawn unsent mission abort",
+    "100005 T done acknowledged rate 20",
+  ]
+}
+
+fn write_deadlines() {
+  for (request, reply) in [
+    ("argo 2020-01-01T00:00:00Z rate 1", "error too_late"),
+    ("nobody 2020-01-01T00:00:00Z rate 1", "error unknown_buoy"),
+    ("argo 2099-02-29T00:00:00Z rate 1", "error bad_request"),
+    ("argo 2099-01-01T00:00Z rate 1", "error bad_request"),
+    ("argo 2099-01-01T00:00:00Z depth 700", "ok 2000004"),
+  ] {
+    expect ask("queue_until {request}") == reply
+  }
+
+  expect ask("list argo").lines() == [
+    "ok 2 pending, last acknowledged 2000002",
+    "2000003 sent rate 5",
+    "2000004 waiting/2099-01-01T00:00:00Z depth 700",
+  ]
+}
+
+fn expire_while_stopped() {
+  (deadline, written) = deadline_in(3s)
+  expect ask("queue_until argo {written} rate 1") == "ok 2000005"
+  send_sigterm()
+  wait_until(deadline + 1s)
+  start([])
+  expect surface("argo", "argo", 2_000_002) == "2000004 depth 700"
+  expect acknowledge("argo", 2_000_004) == "done, closed"
+  expect untimed_history("argo")[3..] == [
+    "2000003 T replaced sent rate 5",
+    "2000005 T expired unsent rate 1",
+    "2000004 T done acknowledged depth 700",
+  ]
+  expect history_line("argo", 4) == "2000005 {written} expired unsent rate 1"
+}
+
+fn expire_on_the_link() {
+  (deadline, written) = deadline_in(3s)
+  expect ask("queue_until argo {written} mission surface") == "ok 2000006"
+  expect surface("argo", "argo", 2_000_004) == "2000006 mission surface"
+  wait_until(deadline)
+  expect ask("list argo") == "ok 0 pending, last acknowledged 2000004"
+  shown = ask("history argo")
+  expect shown.lines().last() == "2000006 {written} expired sent mission surface"
+
+  acknowledgement = frame.encode(:acknowledge(2_000_006))
+  expect transmit("argo", acknowledgement[..acknowledgement.size - 1]) == ""
+  close("argo")
+  expect ask("history argo") == shown
+  expect surface("argo", "argo", 2_000_006) == "done, closed"
+  expect history_line("argo", 6) == "2000006 {written} expired acknowledged mission surface"
+}
+
+fn expire_on_a_slow_disk() {
+  (deadline, written) = deadline_in(3s)
+  expect ask("queue_until argo {written} depth 5") == "ok 2000007"
+  set_disk_fault(:slow(2s))
+  wait_until(deadline - 1s)
+  redial("argo")
+  expect write_bytes("argo", hello("argo", 2_000_006), 20s).bytes() == frame.encode(:done)
+  set_disk_fault(:ok)
+  expect ask("history argo").lines()[7..] == ["2000007 {written} expired sent depth 5"]
+}
+
+fn expire_a_full_queue() {
+  last_heard = history_line("nemo", 0).cut(',').1 else panic("the first line has a comma")
+  (deadline, written) = deadline_in(5m)
+  kept = "x".repeat(199)
+  expect write_bytes("ann", "login {token_of("ann")}\n", 1s).bytes() == "ok\n"
+  for n in 1..=1000 {
+    reply = write_bytes("ann", "queue_until nemo {written} s{n} {kept}é\n", 1s)
+    expect reply.bytes() == "ok {100_005 + n}\n"
+  }
+
+  close("ann")
+  expect ask("queue nemo depth 5") == "error too_many_settings"
+  wait_until(deadline)
+  expect ask("queue nemo depth 5") == "ok 101006"
+  lines = List.filled_by(1000, n => "{100_006 + n} {written} expired unsent s{n + 1} {kept}...")
+  expect ask("history nemo") == "ok 1000 ended,{last_heard}\n{lines.join("\n")}"
+}
+
+test "a server keeps its queues and their histories through a season" {
+  set_time_limit(120s)
   with_server(() => {
     resume_within_the_limit()
     sign_in_a_fifth_time()
     say_hello_in_a_loop()
     restore_from_a_backup()
     shut_down_on_a_slow_disk()
+
+    look_back()
+    withdraw_a_sent_command()
+    withdraw_a_replacement()
+    write_deadlines()
+    expire_while_stopped()
+    expire_on_the_link()
+    expire_on_a_slow_disk()
+    expire_a_full_queue()
   })
 }
