@@ -78,6 +78,12 @@ pub fn Queue.add(edit self, setting: Setting, value: Value, deadline: Moment? = 
     every waiting in old @pending { @pending.has(waiting) == (waiting.setting != setting) }
   }
 
+  claim if succeeds {
+    @pending
+      == (old @pending).filter(each => each.setting != setting)
+        + [Pending { id: result, setting, value, deadline }]
+  }
+
   id = @last_queued.checked_add(1) else fail Refusal.out_of_ids
   if @pending.find_where(waiting => waiting.setting == setting) is some(superseded) {
     _ = @pending.remove(superseded)

@@ -7,7 +7,7 @@ import server/state_machine
 import ./buoy_queue { Queue, Refusal }
 import ./command { CommandId, Pending, Setting, Value }
 import ./endings
-import ./history { History }
+import ./history { History, Line }
 
 // A queue from an earlier build has no history until it changes, and so needs no room for one.
 pub type Fleet { queues: Map<Text, Queue> = Map(), histories: Map<Text, History> = Map() }
@@ -140,9 +140,13 @@ fn Fleet.copy_history(self, query: Query) -> History? {
 }
 
 pub fn Fleet.apply(edit self, change: Change) -> Outcome fails Refusal {
-  // No other buoy's queue is touched.
+  // No other buoy's queue or history is touched.
   claim every other: Text {
     other == change.buoy or @queues.get(other) == (old @queues).get(other)
+  }
+
+  claim every other: Text {
+    other == change.buoy or @histories.get(other) == (old @histories).get(other)
   }
 
   // A buoy is only given a command that was pending in its own queue.
@@ -172,6 +176,31 @@ pub fn Fleet.apply(edit self, change: Change) -> Outcome fails Refusal {
     every waiting in @queue_of(change.buoy).pending { waiting.id > applied }
   }
 
+  // The history gains the lines for what expired, and then for what the action ended.
+  spec earlier = (old self).history_of(change.buoy)
+  claim if change.at is some(now) {
+    lines = (earlier.lines + endings.expired_by(now, saved)).last_items(1000)
+    if fails {
+      @history_of(change.buoy).lines == lines
+        and @history_of(change.buoy).last_heard == earlier.last_heard
+    } else {
+      has_recorded(
+        change.action,
+        lines + endings.caused_by(change.action, now, was),
+        earlier.last_heard,
+        @history_of(change.buoy),
+      )
+    }
+  }
+
+  // A command gets one of the latter just if the action took it out of the queue.
+  claim if succeeds and change.at is some(now) {
+    every waiting in was.pending {
+      endings.caused_by(change.action, now, was).any(line => line.id == waiting.id)
+        != @queue_of(change.buoy).pending.has(waiting)
+    }
+  }
+
   edit queue = @queues.get_or_insert(change.buoy, Queue.new())
   now = change.at else return act(edit queue, change.action)
 
@@ -197,6 +226,8 @@ fn act_and_record(edit queue: Queue, edit past: History, action: Action, now: Mo
 }
 
 fn act(edit queue: Queue, action: Action) -> Outcome fails Refusal {
+  claim if succeeds { has_taken_effect(action, result, old queue, queue) }
+
   match action {
     :add(setting, value) => :added(queue.add(setting, value))
     :add_until(setting, value, deadline) => :added(queue.add(setting, value, deadline))
@@ -264,4 +295,14 @@ spec fn has_added(added: Pending, was: Queue, now: Queue) -> Bool {
     and now.last_queued == added.id
     and now.last_sent == was.last_sent
     and now.last_acknowledged == was.last_acknowledged
+}
+
+// Only a buoy's own word acknowledges a line, or counts as hearing from it.
+spec fn has_recorded(action: Action, lines: [Line], last_heard: Moment?, now: History) -> Bool {
+  if action is :report(applied, heard) {
+    now.lines == lines.last_items(1000).map(line => history.after_hearing(line, applied))
+      and now.last_heard == heard
+  } else {
+    now.lines == lines.last_items(1000) and now.last_heard == last_heard
+  }
 }

@@ -36,13 +36,12 @@ claim before buoys.send(_, outgoing) inside semaphore.with_permit_from, buoys.se
   }
 }
 
-// Its deadline hadn't come when the clock was last read, which was after that pull had been saved.
-claim before buoys.send(_, outgoing) {
+// Its deadline hadn't come when the clock was last read.
+claim before buoys.send(_, outgoing) inside semaphore.with_permit_from, buoys.send_last {
   if outgoing is :command(_) {
     last queues.execute returned :pulled(some(pulled))
       and last Clock.now returned now
       and (if pulled.deadline is some(due) { now < due })
-      and after queues.execute returned _ { Clock.now returned _ }
   }
 }
 

@@ -63,6 +63,11 @@ pub fn deliver<E>(buoy: Str, applied: CommandId, send: fn(Command) fails E) -> C
 type Delivery = sent(CommandId) | nothing_pending | expired
 
 fn pull_and_send<E>(turn: Turn, pull: Action, send: fn(Command) fails E) -> Delivery {
+  // The clock is read again between saving the pull and handing its command over.
+  claim before Pending.command(_) {
+    after execute returned _ { Clock.now returned _ }
+  }
+
   :pulled(pulled) = execute(turn, pull) else panic("a pull gives the next command")
   next = pulled else return :nothing_pending
 
