@@ -1,7 +1,6 @@
 // Scenes in which commands expire in the real main.
 import fake_net
 import runtime
-import sim
 import tasks
 import server/scenarios {
   kill, move_clock, power_loss, send_sigterm, set_disk_fault, start, wait, write_bytes,
@@ -101,7 +100,7 @@ test "whenever a buoy surfaces on a slow disk, nothing is written to it after th
     set_disk_fault(:slow(400ms))
     early = each(1500ms, 900ms, 700ms, 500ms, 300ms, 10ms)
     wait_until(deadline - early)
-    due_at = Sim.now() + early.ms()
+    Network.set_recording(true)  // Its times count from here.
     redial("link")
     (heard, _) = simulate(only: [], () => {
       tasks.all(
@@ -112,11 +111,11 @@ test "whenever a buoy surfaces on a slow disk, nothing is written to it after th
 
     if heard != frame.encode(:done) {
       expect heard == frame.encode(:command(Command { id: 1, setting: "depth", value: "500" }))
-      for event in Network.recorded_events() {
-        if event.port == 7000 and event.side is :server and event.kind is :sent(_) {
-          expect event.at < due_at
-        }
-      }
+      write = Network.recorded_events().first_where(event => {
+        event.port == 7000 and event.side is :server and event.kind is :sent(_)
+      }) else panic("the write wasn't recorded")
+
+      expect write.at < early.ms()
     }
   })
 }

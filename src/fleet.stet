@@ -112,6 +112,22 @@ pub fn Fleet.queue_of(self, buoy: Text) -> Queue { @queues.get(buoy) else Queue.
 pub fn Fleet.history_of(self, buoy: Text) -> History { @histories.get(buoy) else History.new() }
 
 pub fn Fleet.look_up(self, query: Query) -> Finding {
+  spec current = @queue_of(query.buoy)
+  claim if query.subject is :queue {
+    if current.byte_count(query.at) > query.max_bytes {
+      result.view is none
+    } else {
+      result.view is some(:queue(copied)) and copied == current.as_of(query.at)
+    }
+  }
+
+  // A history is shown with the lines that the next change will record for what has expired.
+  claim if result.view is some(:history(shown)) {
+    shown.lines
+        == (@history_of(query.buoy).lines + endings.expired_by(query.at, current)).last_items(1000)
+      and shown.last_heard == @history_of(query.buoy).last_heard
+  }
+
   has_unsaved_expiry = @queues.get(query.buoy) is some(queue)
     and queue.pending.any(waiting => waiting.has_expired(query.at))
   Finding { view: @view(query), has_unsaved_expiry }
@@ -125,14 +141,10 @@ fn Fleet.view(self, query: Query) -> View? {
 }
 
 fn Fleet.copy_queue(self, query: Query) -> Queue? {
-  claim if result is some(copied) { copied == @queue_of(query.buoy).as_of(query.at) }
-  claim (result is none) == (@queue_of(query.buoy).byte_count(query.at) > query.max_bytes)
-
   queue = @queues.get(query.buoy) else return Queue.new()
   if queue.byte_count(query.at) <= query.max_bytes { queue.as_of(query.at) } else { none }
 }
 
-// The copy has the lines that the next change will record for the commands that have expired.
 fn Fleet.copy_history(self, query: Query) -> History? {
   var past = @history_of(query.buoy)
   if @queues.get(query.buoy) is some(queue) { past.record(endings.expired_by(query.at, queue)) }
