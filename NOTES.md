@@ -20,7 +20,7 @@ None.
 ## Other rules
 - A newer command always replaces an older one for the same setting, so a buoy has at most one pending for each.
 - A command that's already on the link can't be called back, so the buoy may apply it. It's never sent again, and any replacement follows it. A write that began before the deadline is finished, even if it's stuck until after.
-- An acknowledgement counts once the server has saved it, which is before it answers. If the link or the server fails first, and the buoy then announces a stale id, it gets that command again under the same id.
+- An acknowledgement counts once the server has saved it, which is before it answers, and so does the time last heard. If the link or the server fails first, and the buoy then announces a stale id, it gets that command again under the same id.
 - A buoy that announces an id above any that it was sent is refused and logged, until an operator sends `resume`. Believing it could discard commands that it has never seen.
 - A batch runs to its end as long as its operator takes the replies, even after closing its sending side. If a line is held up, a later request on another connection can go first, and the batch's older value then replaces it.
 - Ids don't jump by themselves after a restore from a backup, since the server can't tell that there was one. The rules above that must always hold don't reach across a restore, and README.md has the steps that make up for it.
