@@ -1,7 +1,7 @@
 # Notes
 
 ## Open questions
-None.
+- Is it right that `amend` won't change a command that's listed as `sent`? The ticket doesn't exempt one, but the buoy may have applied the old value, and would then acknowledge the new one without applying it. That id would stand for two commands, against rule 4, and `history` would show a value that the buoy never used. So it gets `cannot_amend`, and you can `queue` a replacement, which joins the back of the queue.
 
 ## Rules that must always hold
 1. A buoy never gets a command again once it has acknowledged it, even if it comes back with a stale id.
@@ -16,6 +16,8 @@ None.
 10. A command is never sent once I've withdrawn it or its deadline has come, even after a restart.
 11. Every command that leaves a queue gets exactly one line in its buoy's history.
 12. `unsent` is only said of a command that never went onto the link, and `acknowledged` only if the buoy gave that very id after it was sent.
+13. Once `amend` has answered `ok`, the value that it overwrote is never sent, even after a restart or a power cut.
+14. Amending changes nothing but that one command's value.
 
 ## Other rules
 - A newer command always replaces an older one for the same setting, so a buoy has at most one pending for each.
@@ -25,6 +27,7 @@ None.
 - A batch runs to its end as long as its operator takes the replies, even after closing its sending side. If a line is held up, a later request on another connection can go first, and the batch's older value then replaces it.
 - Ids don't jump by themselves after a restore from a backup, since the server can't tell that there was one. The rules above that must always hold don't reach across a restore, and README.md has the steps that make up for it.
 - A replacement joins the back of the queue, and doesn't take the old command's place.
+- A command's value is fixed once it's listed as `sent`, even if it never arrived. Amending it to that same value still gets `ok`, since the id keeps its meaning, so an `amend` whose reply was lost can be sent again while the command is pending.
 - Queuing the same value twice makes two commands, so that a mission can be reloaded again. An operator who retries may therefore have a command applied twice.
 - A connection carries each command once, so a replayed acknowledgement may get no answer.
 - A buoy's connections share its queue. When one is closed for a fifth, a hello or an acknowledgement that was being saved still counts, and one that was waiting for the buoy's turn doesn't.
@@ -32,10 +35,10 @@ None.
 - A command is listed as `sent` once the server has tried to send it, whether or not it arrived. That's saved before the write, so a command whose deadline comes during that save is `expired sent`, though it was never written.
 - A change happens when it gets the buoy's turn. So a `queue_until` whose deadline comes while it waits is `too_late`, and an acknowledgement that waits past the deadline makes its command `expired acknowledged`. The time last heard is when the server read the frame.
 - An expiry is saved, and its memory freed, when that buoy is next heard from or named in a request that isn't told to try later. `list` and `history` show it even if the disk is too full to save it.
-- A leap second, such as `23:59:60`, is `bad_request`. So is an id in `withdraw` that doesn't fit in 4 bytes, as in `resume`.
+- A leap second, such as `23:59:60`, is `bad_request`. So is an id in `withdraw` or `amend` that doesn't fit in 4 bytes, as in `resume`.
 - A buoy is disconnected after 2 minutes of silence, or when a write to it has been stuck for 5 seconds. A change or a listing waits for such a write and for earlier changes to that queue, in the order that the server read them, and gets `try_later` after 15 seconds.
 - An operator is disconnected after 10 minutes of silence, or 1 minute before signing in.
 - At a shutdown, an operator's connection gets `error try_later` as it's closed, after any reply that was due. That's the answer to the next line, if one was sent.
-- While the disk is full, buoys are told to try later. When memory is short, `queue` and `queue_until` are refused and buoys are still served.
+- While the disk is full, buoys are told to try later. When memory is short, `queue`, `queue_until` and `amend` get `try_later`, even for a shorter value, and buoys are still served.
 - Within 12 MB of that shortage, `list` gets `try_later` for a queue that holds over a 256th of the memory limit. So does `history` for such a history, within 1 MB of the shortage. Listings and histories are made one at a time, and one that has waited 15 seconds gets `try_later` too.
 - The tokens files are read at startup. Taking a buoy out of its file keeps its queue. The server won't start if a buoy and an operator share a token.
