@@ -15,7 +15,8 @@ pub type Refusal =
   | not_ahead   // There's no need to resume, since the buoy may report that id already.
   | too_far     // Resuming would skip more than `max_jump` ids.
   | not_pending
-  | too_late  // The deadline has already come.
+  | too_late      // The deadline has already come.
+  | cannot_amend  // The command isn't pending, or has been sent with another value.
 
 pub type Queue {
   pub readonly pending: List<Pending> = [],
@@ -50,9 +51,14 @@ pub type Queue {
   // No one change can use up a buoy's ids, since there's no way to get them back.
   claim every method { @last_queued <= old @last_queued + 1_000_000 }
 
-  // A command that has left the queue never comes back, and one that stays never changes.
-  claim every method {
+  // A command that has left the queue never comes back, and only `amend` changes one that stays.
+  claim every method except [amend] {
     every waiting in @pending { (old @pending).has(waiting) or waiting.id > old @last_queued }
+  }
+
+  // Once a buoy may have a command, nothing changes what its id stands for.
+  claim every method {
+    every waiting in @pending { waiting.id > old @last_sent or (old @pending).has(waiting) }
   }
 
 pub Queue is Bytes
@@ -174,6 +180,24 @@ pub fn Queue.withdraw(edit self, id: CommandId) -> Bool fails Refusal {
   if not @pending.any(waiting => waiting.id == id) { fail Refusal.not_pending }
   @pending.retain(waiting => waiting.id != id)
   @was_sent(id)
+}
+
+// Gives a command a new value, unless it has been sent. A buoy that had applied the old value would
+// acknowledge the new one without applying it, since it only goes by the id.
+pub fn Queue.amend(edit self, id: CommandId, value: Value) fails Refusal {
+  claim succeeds
+    == (old @pending).any(each => each.id == id and (id > old @last_sent or each.value == value))
+  claim if fails { self == old self }
+  claim if succeeds {
+    @pending
+      == (old @pending).map(each => if each.id == id { Pending { ..each, value } } else { each })
+  }
+
+  claim @has_same_ids(old self)
+
+  at = @pending.find_where(waiting => waiting.id == id) else fail Refusal.cannot_amend
+  if @was_sent(id) and @pending[at].value != value { fail Refusal.cannot_amend }
+  @pending[at].value = value
 }
 
 // Takes out the commands whose deadlines have come, even one that was sent.

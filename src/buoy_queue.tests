@@ -66,6 +66,32 @@ test "resuming far ahead drops everything, and skips only the ids that the buoy 
   expect queue.pull(4_294_967_294)?.id == 4_294_967_295
 }
 
+test "an amended command keeps its id, its setting, its deadline and its place" {
+  var queue = Queue.new()
+  deadline = Moment.from_seconds(9)
+  _ = queue.add("depth", "9000", deadline)
+  _ = queue.add("mission", "reload")
+  queue.amend(1, "900")
+  expect queue.pull(0) == Pending { id: 1, setting: "depth", value: "900", deadline }
+  expect queue.pull(1) == Pending { id: 2, setting: "mission", value: "reload" }
+}
+
+test "a sent command can only be amended to the value that it has" {
+  var queue = Queue.new()
+  _ = queue.add("depth", "9000")
+  _ = queue.pull(0)
+  expect queue.amend(1, "900") fails :cannot_amend
+  queue.amend(1, "9000")
+  expect queue.pull(0)?.value == "9000"
+}
+
+test "amending needs no id and no room" {
+  var queue = Queue { last_queued: 4_294_966_295 }
+  for n in 0..1000 { _ = queue.add("s{n}", "") }
+  queue.amend(4_294_967_295, "900")
+  expect queue.pending.last()?.value == "900"
+}
+
 // With so few settings and ids, random steps often meet.
 type Topic = depth | rate | mission
 type SmallId = u32 where it <= 12
@@ -77,6 +103,7 @@ type Step =
   | resume(SmallId)
   | jump(SmallId)
   | withdraw(SmallId)
+  | amend(SmallId, value: SmallId)
 
 // The spec's rules, on a history from which nothing is ever removed. `reported` has the ids that
 // the buoy is known to have applied, by its own word or an operator's.
@@ -144,6 +171,21 @@ fn withdraw_from_both(edit queue: Queue, edit model: Model, id: CommandId) {
   expect queue.withdraw(id) == model.sent.has(id)
 }
 
+fn amend_both(edit queue: Queue, edit model: Model, id: CommandId, value: Value) {
+  is_pending = model.pending().any(each => each.id == id)
+  is_new_value = model.queued.any(each => each.id == id and each.value != value)
+  if not is_pending or (model.sent.has(id) and is_new_value) {
+    expect queue.amend(id, value) fails :cannot_amend
+    return
+  }
+
+  for edit each in model.queued {
+    if each.id == id { each.value = value }
+  }
+
+  queue.amend(id, value)
+}
+
 test "a queue agrees with a plain history" (steps: List<Step>) {
   var queue = Queue.new(), model = Model {}
   for step in steps {
@@ -155,6 +197,7 @@ test "a queue agrees with a plain history" (steps: List<Step>) {
       // This lands on either side of the limit.
       :jump(extra) => resume_both(edit queue, edit model, model.unused_id() + 999_994 + extra)
       :withdraw(id) => withdraw_from_both(edit queue, edit model, id)
+      :amend(id, value) => amend_both(edit queue, edit model, id, "{value}")
     }
 
     expect queue.pending == model.pending()
