@@ -55,7 +55,7 @@ fn ending_of(waiting: Pending, action: Action) -> Ending? {
     :pull(applied) | :report(applied, _) => if waiting.id == applied { :done } else { none }
     :resume_after(applied) => if waiting.id <= applied { :dropped } else { none }
     :withdraw(id) => if waiting.id == id { :withdrawn } else { none }
-    :expire => none
+    :expire | :amend(_, _) => none
   }
 }
 

@@ -1,5 +1,6 @@
 // Compares a buoy's queue and history with a slow model of the ticket's words.
 import ./buoy_queue { Refusal }
+import ./command { Value }
 import ./fleet { Change, Query }
 import ./history { Reach }
 
@@ -14,6 +15,7 @@ type Step =
   | hello(back: Few)
   | acknowledge_last
   | withdraw(back: Few)
+  | amend(back: Few, value: Few)
   | resume(back: Few)
   | wait(seconds: Few)
 
@@ -72,6 +74,13 @@ fn Model.hear(edit self, id: u32) {
   @highest_known = next else @highest_known
 }
 
+fn Model.amend(edit self, id: u32, value: Value) {
+  edit entry = @entries.first_where(each => each.command.id == id and each.end is none)
+    else fail Refusal.cannot_amend
+  if entry.reach is not :unsent and entry.command.value != value { fail Refusal.cannot_amend }
+  entry.command.value = value
+}
+
 fn Model.act(edit self, action: Action) {
   match action {
     :add(setting, _) => @add(Topic.from_name(setting) else panic("it's a topic"), none)
@@ -81,6 +90,7 @@ fn Model.act(edit self, action: Action) {
       if not @pending().any(each => each.id == id) { fail Refusal.not_pending }
       @end(:withdrawn, each => each.id == id)
     }
+    :amend(id, value) => @amend(id, value)
     :resume_after(id) => {
       if id <= @highest_known { fail Refusal.not_ahead }
       @end(:dropped, each => each.id <= id)
@@ -116,6 +126,7 @@ test "a queue and its history agree with a model that keeps every command" (step
       :hello(back) => :report(model.id_at(back), model.now)
       :acknowledge_last => :report(model.highest_known, model.now)
       :withdraw(back) => :withdraw(model.id_at(back))
+      :amend(back, new_value) => :amend(model.id_at(back), "{new_value}")
       :resume(back) => :resume_after(model.id_at(back))
       :wait(seconds) => {
         model.wait(seconds)

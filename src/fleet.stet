@@ -82,6 +82,7 @@ pub type Action =
   | add_until(setting: Setting, value: Value, deadline: Moment)
   | report(applied: CommandId, heard: Moment)  // A pull that a buoy asked for at that time.
   | expire                                     // Does only what every change begins with.
+  | amend(id: CommandId, value: Value)
 
 // The dropped commands are handed over without a copy, which there may be no memory for.
 pub type Outcome =
@@ -90,6 +91,7 @@ pub type Outcome =
   | resumed(dropped: Frozen<List<Pending>>)
   | withdrawn(was_sent: Bool)
   | expired
+  | amended
 
 // Asks for a copy of a buoy's queue or history as it is at that time, unless it holds more than
 // that many bytes.
@@ -209,7 +211,7 @@ pub fn Fleet.apply(edit self, change: Change) -> Outcome fails Refusal {
   claim if succeeds and change.at is some(now) {
     every waiting in was.pending {
       endings.caused_by(change.action, now, was).any(line => line.id == waiting.id)
-        != @queue_of(change.buoy).pending.has(waiting)
+        != @queue_of(change.buoy).pending.any(kept => kept.id == waiting.id)
     }
   }
 
@@ -247,6 +249,10 @@ fn act(edit queue: Queue, action: Action) -> Outcome fails Refusal {
     :resume_after(applied) => :resumed(Frozen.of(queue.resume_after(applied)))
     :withdraw(id) => :withdrawn(queue.withdraw(id))
     :expire => :expired
+    :amend(id, value) => {
+      queue.amend(id, value)
+      :amended
+    }
   }
 }
 
@@ -260,12 +266,18 @@ spec fn refusal_for(change: Change, queue: Queue) -> Refusal? {
     :resume_after(applied) if applied <= queue.last_sent => :not_ahead
     :resume_after(applied) if applied > queue.last_queued + 1_000_000 => :too_far
     :withdraw(id) if not queue.pending.any(waiting => waiting.id == id) => :not_pending
+    :amend(id, value) if not can_amend(id, value, queue) => :cannot_amend
     else => none
   }
 }
 
 spec fn has_room_for(setting: Setting, queue: Queue) -> Bool {
   queue.pending.size < 1000 or queue.pending.any(waiting => waiting.setting == setting)
+}
+
+// No id above `last_sent` has ever been handed out.
+spec fn can_amend(id: CommandId, value: Value, queue: Queue) -> Bool {
+  queue.pending.any(each => each.id == id and (id > queue.last_sent or each.value == value))
 }
 
 // What an action that isn't refused answers, and all that it does to the queue.
@@ -298,6 +310,12 @@ spec fn has_taken_effect(action: Action, outcome: Outcome, was: Queue, now: Queu
         and now.has_same_ids(was)
     }
     :expire => outcome is :expired and now == was
+    :amend(id, value) => {
+      outcome is :amended
+        and now.pending
+          == was.pending.map(each => if each.id == id { Pending { ..each, value } } else { each })
+        and now.has_same_ids(was)
+    }
   }
 }
 

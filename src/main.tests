@@ -43,6 +43,12 @@ test "a bad line closes the connection, and the lines after it aren't run" {
       "withdraw argo depth",
       "withdraw argo 1 2",
       "withdraw argo 4294967296",
+      "amend argo",
+      "amend argo depth 500",
+      "amend argo  1 500",
+      "amend argo 4294967296 500",
+      "amend argo 1 5\r00",
+      "amend argo 1 {"m".repeat(4097)}",
       "queue argo Depth 500",
       "queue argo  500",
       "queue argo depth 5\r00",
@@ -207,6 +213,7 @@ test "a buoy that has no token can't be given commands" {
     expect ask("list agro") == "error unknown_buoy"
     expect ask("history agro") == "error unknown_buoy"
     expect ask("withdraw agro 1") == "error unknown_buoy"
+    expect ask("amend agro 1 500") == "error unknown_buoy"
   })
 }
 

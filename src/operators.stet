@@ -25,6 +25,7 @@ type Verb =
   | show(Subject)
   | resume(applied: CommandId)
   | withdraw(id: CommandId)
+  | amend(id: CommandId, value: Value)
 
 type Reply = line(Text) | view(View) | dropped(Frozen<List<Pending>>)
 
@@ -45,6 +46,7 @@ fn parse_request(line: [u8]) -> Request? {
     ["history", _] => :show(:history)
     ["resume", _, id] => :resume(try parse_id(id))
     ["withdraw", _, id] => :withdraw(try parse_id(id))
+    ["amend", _, id, ..] => :amend(try parse_id(id), try Value.of(words[3..].join(" ")))
     else => return none
   }
 
@@ -102,6 +104,7 @@ spec fn asks_for(request: Request, buoy: Str, action: Action) -> Bool {
     :queue(setting, value, some(due)) => action == :add_until(setting, value, due)
     :resume(applied) => action == :resume_after(applied)
     :withdraw(id) => action == :withdraw(id)
+    :amend(id, value) => action == :amend(id, value)
     :show(_) => action == :expire
   }
 }
@@ -123,6 +126,10 @@ spec fn confirms_withdrawal(reply: Reply) -> Bool {
     and reply == :line(if was_sent { "ok sent\n" } else { "ok unsent\n" })
 }
 
+spec fn confirms_amendment(reply: Reply) -> Bool {
+  last queues.execute returned :amended and reply == :line("ok\n")
+}
+
 fn reply_to(request: Request, tokens: Access) -> Reply {
   // A second try could queue a command twice.
   claim queues.execute.calls.size <= 1
@@ -134,6 +141,9 @@ fn reply_to(request: Request, tokens: Access) -> Reply {
 
   // A withdrawal is only confirmed once it has been saved, and says what the queue did.
   claim if request.verb is :withdraw(_) and not is_error(result) { confirms_withdrawal(result) }
+
+  // An amendment is only confirmed once it has been saved.
+  claim if request.verb is :amend(_, _) and not is_error(result) { confirms_amendment(result) }
 
   // An operator who's told to try later will send the request again, so it mustn't have been done.
   claim if result == :line("error try_later\n") { has_changed_nothing() }
@@ -157,6 +167,7 @@ fn carry_out(request: Request) -> Reply {
   }
 
   claim if succeeds and request.verb is :withdraw(_) { confirms_withdrawal(result) }
+  claim if succeeds and request.verb is :amend(_, _) { confirms_amendment(result) }
 
   match request.verb {
     :queue(setting, value, deadline) =>
@@ -165,6 +176,10 @@ fn carry_out(request: Request) -> Reply {
     :resume(applied) => :dropped(queues.resume_after(request.buoy, applied))
     :withdraw(id) =>
       :line(if queues.withdraw(request.buoy, id) { "ok sent\n" } else { "ok unsent\n" })
+    :amend(id, value) => {
+      queues.amend(request.buoy, id, value)
+      :line("ok\n")
+    }
   }
 }
 

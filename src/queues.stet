@@ -20,14 +20,16 @@ pub fn run(folder: Path, serve: concurrent fn() fails error.Error) {
     folder,
     fleet.new,
     // When memory is short, buoys can still empty their queues.
-    state_machine.Config<Change> { may_grow: is_addition },
+    state_machine.Config<Change> { may_grow },
     execute: (state, change) => state.apply(change),
     look_up: (state, query) => state.look_up(query),
     serve: serve,
   )
 }
 
-fn is_addition(change: Change) -> Bool { change.action is :add(_, _) | :add_until(_, _, _) }
+fn may_grow(change: Change) -> Bool {
+  change.action is :add(_, _) | :add_until(_, _, _) | :amend(_, _)
+}
 
 pub fn add(buoy: Str, setting: Setting, value: Value, deadline: Moment?) -> CommandId {
   action: Action = match deadline {
@@ -92,6 +94,12 @@ pub fn withdraw(buoy: Str, id: CommandId) -> Bool {
     :withdrawn(was_sent) =
       execute(turn, :withdraw(id)) else panic("withdrawing says whether the command was sent")
     was_sent
+  })
+}
+
+pub fn amend(buoy: Str, id: CommandId, value: Value) {
+  in_turn(buoy, turn => {
+    :amended = execute(turn, :amend(id, value)) else panic("amending says that it's done")
   })
 }
 
