@@ -1,5 +1,5 @@
 // One server's life, in order: mistaken resumes, a modem in a loop, a restore from a backup, a
-// shutdown on a slow disk, and then commands that are withdrawn or expire.
+// shutdown on a slow disk, and then commands that are withdrawn, expire or are amended.
 import tasks
 import server/scenarios { close, kill, main_host, send_sigterm, set_disk_fault, start, write_bytes }
 import ./frame
@@ -224,6 +224,90 @@ fn expire_a_full_queue() {
   expect ask("history nemo") == "ok 1000 ended,{last_heard}\n{lines.join("\n")}"
 }
 
+fn amend_in_place() {
+  past = ask("history argo")
+  expect ask("queue argo mission.file survey-7b") == "ok 2000008"
+  expect ask("queue_until argo 2099-01-01T00:00:00Z depth 9000") == "ok 2000009"
+  expect ask("queue argo mission reload") == "ok 2000010"
+  expect ask("amend argo 2000008 survey-7c") == "ok"
+  expect ask("amend argo 2000009 900") == "ok"
+  expect ask("list argo").lines() == [
+    "ok 3 pending, last acknowledged 2000006",
+    "2000008 waiting mission.file survey-7c",
+    "2000009 waiting/2099-01-01T00:00:00Z depth 900",
+    "2000010 waiting mission reload",
+  ]
+  expect past.starts_with("ok 7 ended") and ask("history argo") == past
+}
+
+fn deliver_amended_values() {
+  kill()
+  start([])
+  expect surface("argo", "argo", 2_000_006) == "2000008 mission.file survey-7c"
+  expect acknowledge("argo", 2_000_008) == "2000009 depth 900"
+  expect acknowledge("argo", 2_000_009) == "2000010 mission reload"
+  expect acknowledge("argo", 2_000_010) == "done, closed"
+  expect untimed_history("argo")[8..] == [
+    "2000008 T done acknowledged mission.file survey-7c",
+    "2000009 T done acknowledged depth 900",
+    "2000010 T done acknowledged mission reload",
+  ]
+}
+
+fn refuse_amendments() {
+  expect write_bytes("ann", "login {token_of("ann")}\n", 1s).bytes() == "ok\n"
+  for (request, reply) in [
+    ("amend argo 2000011 5", "error cannot_amend"),
+    ("amend argo 0 5", "error cannot_amend"),
+    ("amend argo 101006 5", "error cannot_amend"),
+    ("amend nobody 1 5", "error unknown_buoy"),
+  ] {
+    expect write_bytes("ann", "{request}\n", 1s).bytes().utf8_lossy() == "{reply}\n"
+  }
+
+  close("ann")
+  expect ask("amend nemo x 5") == "error bad_request"
+  expect ask("amend nemo 101006 {"x".repeat(4097)}") == "error bad_request"
+  expect ask("list nemo") == "ok 1 pending, last acknowledged 100005\n101006 waiting depth 5"
+}
+
+fn amend_again_and_again() {
+  longest = "x".repeat(4096)
+  expect ask("amend nemo 101006 {longest}") == "ok"
+  expect ask("list nemo").lines()[1..] == ["101006 waiting depth {longest}"]
+  expect ask("amend nemo 101006") == "ok"
+  expect ask("list nemo").lines()[1..] == ["101006 waiting depth"]
+  for _ in 0..2 { expect ask("amend nemo 101006 50 then 80") == "ok" }
+
+  expect ask("withdraw nemo 101006") == "ok unsent"
+  expect ask("amend nemo 101006 60") == "error cannot_amend"
+  expect untimed_history("nemo")[1000..] == ["101006 T withdrawn unsent depth 50 then 80"]
+}
+
+fn amend_until_the_deadline() {
+  (deadline, written) = deadline_in(3s)
+  expect ask("queue_until argo {written} rate 1") == "ok 2000011"
+  expect ask("amend argo 2000011 2") == "ok"
+  wait_until(deadline)
+  expect ask("amend argo 2000011 3") == "error cannot_amend"
+  expect ask("history argo").lines()[11..] == ["2000011 {written} expired unsent rate 2"]
+}
+
+fn amend_in_a_full_queue() {
+  expect write_bytes("ann", "login {token_of("ann")}\n", 1s).bytes() == "ok\n"
+  for n in 1..=1000 {
+    expect write_bytes("ann", "queue nemo s{n} 1\n", 1s).bytes() == "ok {101_006 + n}\n"
+  }
+
+  close("ann")
+  expect ask("amend nemo 101506 2") == "ok"
+  var lines = List.filled_by(1000, n => "{101_007 + n} waiting s{n + 1} 1")
+  lines[499] = "101506 waiting s500 2"
+  expect ask("list nemo") == "ok 1000 pending, last acknowledged 100005\n{lines.join("\n")}"
+  expect ask("queue nemo s500 3") == "ok 102007"
+  expect untimed_history("nemo").last() == "101506 T replaced unsent s500 2"
+}
+
 test "a server keeps its queues and their histories through a season" {
   set_time_limit(120s)
   with_server(() => {
@@ -241,5 +325,12 @@ test "a server keeps its queues and their histories through a season" {
     expire_on_the_link()
     expire_on_a_slow_disk()
     expire_a_full_queue()
+
+    amend_in_place()
+    deliver_amended_values()
+    refuse_amendments()
+    amend_again_and_again()
+    amend_until_the_deadline()
+    amend_in_a_full_queue()
   })
 }
