@@ -5,7 +5,7 @@ import test_peers { Client, PeerEvent, Step, with_peers }
 import server/scenarios { set_disk_fault, write_bytes }
 import ./command { Command, CommandId }
 import ./frame
-import ./harness { acknowledge, ask, hello, surface, take_frames, with_server }
+import ./harness { acknowledge, ask, hello, surface, take_frames, untimed_history, with_server }
 
 with scenarios
 
@@ -243,6 +243,44 @@ test "a command that's withdrawn while a pull waits for the disk isn't sent afte
   })
 }
 
+// Has the buoy dive before it acknowledges the depth, so that it's sent that command twice and can
+// compare them. Returns the operator's reply, and the depth that the buoy applied.
+fn surface_beside_amendment(amend_after: Duration) -> (Text, Text) {
+  var buoy = Buoy { moves: [:acknowledge, :dive_early], announces_stale_id: true }
+  reply = buoy.surface_beside("amend argo 2 900", amend_after)
+  expect buoy.is_done and buoy.applied.map(command => command.id) == [1, 2, 3]
+
+  depth = buoy.applied[1].value
+  expect untimed_history("argo")[2] == "2 T done acknowledged depth {depth}"
+  (reply, depth)
+}
+
+test "an amendment that races a pull on a slow disk is confirmed just if the buoy gets its value" {
+  set_time_limit(120s)
+  with_server(() => {
+    queue_first_commands()
+    set_disk_fault(:slow(200ms))
+
+    // The buoy dials after 100 ms, which is how long the operator takes to sign in.
+    (amend_after, expected) = each(
+      (100ms, ("ok", "900")),                  // while the pull before its own is being saved
+      (300ms, ("error cannot_amend", "500")),  // while its own is
+      (2s, ("error cannot_amend", "500")),     // while the buoy is under water with it
+    )
+
+    expect surface_beside_amendment(amend_after) == expected
+  })
+}
+
+test "in any order, an amendment is confirmed just if the buoy gets its value" {
+  set_time_limit(120s)
+  with_server(() => {
+    queue_first_commands()
+    outcome = simulate(only: [], () => surface_beside_amendment(0ms))
+    expect outcome == ("ok", "900") or outcome == ("error cannot_amend", "500")
+  })
+}
+
 // The simulated socket holds 64 KB, so a write stalls in the middle of command 16.
 fn queue_more_than_a_socket_holds() {
   for n in 1..=15 {
@@ -293,6 +331,15 @@ test "a command that's stuck in a write isn't sent after it was withdrawn" {
     reply = play_beside("withdraw argo 16", 1s, deaf_for(each(3000, 9000)), (_, _) => [])
     expect reply == "ok sent"
     expect surface("link", "argo", 15) == "done, closed"
+  })
+}
+
+test "a command that's stuck in a write can't be amended" {
+  with_server(() => {
+    queue_more_than_a_socket_holds()
+    reply = play_beside("amend argo 16 900", 1s, deaf_for(each(3000, 9000)), (_, _) => [])
+    expect reply == "error cannot_amend"
+    expect surface("link", "argo", 15) == "16 depth {"5".repeat(4096)}"
   })
 }
 
