@@ -6,6 +6,7 @@ import io
 import net
 import settings
 import streams
+import ../src/command { Command }
 import ../src/frame { Frame }
 
 pub fn check(holds: Bool, problem: Str) {
@@ -118,15 +119,18 @@ pub fn say_hello(buoy: Str) -> net.Conn {
   socket
 }
 
-// Announces id 0, acknowledges everything, and returns the ids that came.
-pub fn pull_all(buoy: Str) -> List<Int> {
+// Announces id 0, acknowledges everything, and returns the commands that came.
+pub fn pull_commands(buoy: Str) -> List<Command> {
   socket = say_hello(buoy)
-  var ids = List<Int>()
+  var commands = List<Command>()
   loop {
     heard = receive(socket)
-    if heard is :done { return ids }
+    if heard is :done { return commands }
     :command(next) = heard else panic("the buoy was refused")
-    ids.push(next.id)
+    commands.push(next)
     socket.add(frame.encode(:acknowledge(next.id)))
   }
 }
+
+// The same, for just their ids.
+pub fn pull_all(buoy: Str) -> List<Int> { pull_commands(buoy).map(next => Int(next.id)) }
