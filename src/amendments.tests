@@ -2,7 +2,7 @@
 import runtime
 import tasks
 import server/scenarios {
-  close, kill, power_loss, send_sigterm, set_disk_fault, start, write_bytes,
+  close, kill, main_host, power_loss, send_sigterm, set_disk_fault, start, write_bytes,
 }
 import ./harness { acknowledge, ask, surface, token_of, untimed_history, with_server }
 
@@ -81,6 +81,22 @@ test "operators who amend at once each change only their own command" {
     expect replies == ["ok", "ok", "ok"]
     expect ask("list argo").lines()[1..]
       == ["1 waiting s1 ann", "2 waiting s2 bob", "3 waiting s3 cy"]
+  })
+}
+
+test "a restore takes an amended value back to the one in the backup" {
+  with_server(() => {
+    expect ask("queue argo depth 9000") == "ok 1"
+    expect ask("amend argo 1 900") == "ok"
+    send_sigterm()
+    backup = main_host().edit_disk(disk => copy disk.files)
+    start([])
+    expect ask("amend argo 1 90") == "ok"
+
+    send_sigterm()
+    main_host().edit_disk(disk => { disk.files = backup })
+    start([])
+    expect ask("list argo") == "ok 1 pending, last acknowledged 0\n1 waiting depth 900"
   })
 }
 
