@@ -1,5 +1,39 @@
 # Reviews
 
+## 2027-01-07, of 668a43e
+Two more bugs, both with many buoys under a memory limit, and with no listing involved. Neither lost a confirmed command. The code is the same as in the review below, so its two bugs are still open. A *full queue* is as it's defined there.
+
+### Bugs
+**1. Buoys that call for the first time can use up the memory. The server then serves nobody, even after a restart.**
+- **Input:** Start with `STET_MEMORY=16M`, and the buoys `b0` to `b2` and `f0` to `f8999`. Give `b0`, `b1` and `b2` full queues, which gets `try_later` after about 1,890 commands. Then `f0`, `f1` and so on each say hello with id 0, read the answer and hang up, one at a time. Nothing is queued for them. After the first failure, `b0` says hello, and an operator signs in.
+- **Right answer:** Each `f` buoy gets `done`, or at worst `try_later`. `b0` gets command 1, and the operator can sign in and `withdraw`. NOTES.md says that when memory is short, "buoys are still served".
+- **What it did:** The hello of `f8190` was reset, in each of five runs. From then on, `b0`'s hellos and the operator's `login` were reset or got no answer, so nothing could free any memory. The server kept running, and was no better after two minutes of quiet. After SIGTERM and a start under the same limit, it said that it was listening, and still served nobody. The log has `task stopped: Memory`. A start with a higher limit brought it back, with `b0`'s 1,000 commands.
+- **Also seen:** It takes a large fleet for the limit. Under 64M, filled in the same way, it began after about 53,000 first hellos, and also outlasted a restart. Under 32M it took about 29,000, and a restart helped for 171 more. Under 16M with no command ever queued, hellos began to be reset after about 27,000. 6,000 under 16M and 40,000 under 64M were fine.
+
+**2. When memory is short under 16M, some of 200 buoys that surface together are reset.**
+- **Input:** Start with `STET_MEMORY=16M`, and the buoys `b0` to `b2` and `f0` to `f199`. Send `queue fN depth 500` for each `f` buoy. Give `b0`, `b1` and `b2` full queues, which gets `try_later` partway through `b2`. Then each `f` buoy says hello with id 0, and stays connected, as it would on a slow link.
+- **Right answer:** Each gets command 1, by the same rule in NOTES.md, as all do without the full queues. If there's no room for a connection, it gets the frame for `try_later`, as it does under 32M and 64M.
+- **What it did:** In six runs, 36 to 72 of the 200 were cut off with no frame, whether they called all at once or one after another. In the latter case, an operator's `login` was reset too. The log has `task stopped: Memory`. Buoys were served again once the others had hung up.
+- **Also seen:** With values of 4,096 bytes, 150 of the 200 were reset, and so was a `withdraw` on a connection that was already open. Strangers can do it too: 200 that each sent 8,000 bytes of an unfinished frame got 18 of a buoy's next 20 hellos reset. The input above was fine under 20M and 24M.
+
+### For the owner to decide
+These are beside those in the review below, and I saw each on the built server. All but the first are documented.
+- **An operator who stops reading a large reply is cut off well before the 10 minutes that NOTES.md gives for silence.** After `resume` on a full queue and a pause of 75 s, as in a pager, I got 27 of the 1,000 lines and then a reset. The other commands were dropped, and `history` has only the first 200 bytes of their values. I didn't count it as a bug, since it fits the server library's limit of 60 s on a stuck write.
+- **A queue can be too large to list, though a restore needs its listing.** Under 16M, 17 commands of 4,096 bytes made `list` get `try_later` on a server that held nothing else, even after a restart. Under 64M, a full queue couldn't be listed once memory was short.
+- **An acknowledgement that can't be saved is forgotten.** While writes failed, a buoy acknowledged `mission reload` and got `try_later`. After a hello with a stale id, it got that command again, which SPEC.md rules out unless an acknowledgement only counts once it's saved.
+- **An older line of a batch can replace a newer command.** On a slow disk, `depth 900` got `ok` while an earlier batch was running. That batch's last line, `depth 9000`, then replaced it, and neither operator got an error.
+- **A token that's taken out of its file works until a restart.** Such a buoy still pulled and acknowledged a new command.
+
+### What else I tried, without finding a bug
+- 90 s of live races on a slow disk, with five connections for each of six buoys displacing each other, while twelve operators queued, amended and withdrew 9,000 commands. No buoy got another's command, an overwritten value, or one that was called `unsent`.
+- Failed writes and syncs, both passing and lasting, and a sync that took 20 s, each followed by SIGKILL and by SIGTERM. Every `ok` was kept, and every `try_later` changed nothing. Also failing writes while memory was short.
+- Upgrades from 5da5511, 2f8eff2 and 8b5d9bc, and going back to each. The first two refuse this build's data, as README.md says, and leave it intact.
+- A backup and a restore by README.md's steps, with an amendment in between.
+- A real stuck write, the timeouts of 1 and 2 minutes, and SIGTERM during a large reply. A reader that paused for 3 s got all of it, and one that paused for 6 s was reset.
+- Strangers holding every slot of both ports under a limit of 256 or 1,024 open files, while 12 MB was queued.
+- Filling the memory with values of 20 to 520 bytes, spread over up to 200 buoys, and emptying it without a restart.
+- 100,000 buoys in the tokens file, and 1.6 GB of commands. With those, the slowest hello took 2.4 s, and a start after a kill took 3.3 s.
+
 ## 2027-01-07, of ecd8c99
 Two bugs, both with large listings under a memory limit. Neither lost a confirmed command. Below, a *full queue* is 1,000 commands, `queue BUOY sN VALUE`, each with a value of 4,096 `v`.
 
