@@ -6,7 +6,7 @@ import io
 import net
 import settings
 import streams
-import ../src/command { Command }
+import ../src/command { Command, CommandId }
 import ../src/frame { Frame }
 
 pub fn check(holds: Bool, problem: Str) {
@@ -49,6 +49,14 @@ pub fn start_server(variables: List<exec.EnvVar> = []) -> exec.Child {
   }
 
   server
+}
+
+pub fn start_under(memory_limit: Literal) -> exec.Child {
+  start_server([exec.EnvVar { name: "STET_MEMORY", value: "{memory_limit}" }])
+}
+
+pub fn stop(server: exec.Child) {
+  check(exec.stop(server, :term, 30s) is :exited(0), "the server didn't stop cleanly")
 }
 
 unique type Operator { socket: net.Conn, lines: streams.LineReader }
@@ -112,12 +120,17 @@ pub fn receive(socket: net.Conn) -> Frame {
   }
 }
 
-// Announces id 0 on a new connection.
-pub fn say_hello(buoy: Str) -> net.Conn {
+// Announces an id on a new connection.
+pub fn say_hello(buoy: Str, applied: CommandId = 0) -> net.Conn {
   socket = net.connect("127.0.0.1", port(0))
-  socket.add(frame.encode(:hello(0, token_of(buoy))))
+  socket.add(frame.encode(:hello(applied, token_of(buoy))))
   socket
 }
+
+// Says hello, and hangs up once it has an answer.
+pub fn call(buoy: Str, applied: CommandId = 0) -> Frame { receive(say_hello(buoy, applied)) }
+
+pub fn is_command(heard: Frame, id: CommandId) -> Bool { heard is :command(next) and next.id == id }
 
 // Announces id 0, acknowledges everything, and returns the commands that came.
 pub fn pull_commands(buoy: Str) -> List<Command> {

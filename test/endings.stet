@@ -1,18 +1,9 @@
 // Ends the built server's commands in each way while its memory is short. Their lines have to fit,
 // even though a short command's line is nearly as large as the command.
-import exec
 import io
 import tasks
 import ../src/utc
-import ./driver { ask, ask_for_ids, check, fill, pull_all, save_tokens, start_server }
-
-fn start_under(memory_limit: Literal) -> exec.Child {
-  start_server([exec.EnvVar { name: "STET_MEMORY", value: "{memory_limit}" }])
-}
-
-fn stop(server: exec.Child) {
-  check(exec.stop(server, :term, 30s) is :exited(0), "the server didn't stop cleanly")
-}
+import ./driver { ask, ask_for_ids, check, fill, pull_all, save_tokens, start_under, stop }
 
 fn end_short_commands(buoys: [Text]) {
   server = start_under("16M")
