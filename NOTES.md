@@ -1,7 +1,7 @@
 # Notes
 
 ## Open questions
-- Is it right that `amend` won't change a command that's listed as `sent`? The ticket doesn't exempt one, but the buoy may have applied the old value, and would then acknowledge the new one without applying it. That id would stand for two commands, against rule 4, and `history` would show a value that the buoy never used. So it gets `cannot_amend`, and you can `queue` a replacement, which joins the back of the queue.
+None.
 
 ## Rules that must always hold
 1. A buoy never gets a command again once it has acknowledged it, even if it comes back with a stale id.
@@ -18,6 +18,7 @@
 12. `unsent` is only said of a command that never went onto the link, and `acknowledged` only if the buoy gave that very id after it was sent.
 13. Once `amend` has answered `ok`, the value that it overwrote is never sent, even after a restart or a power cut.
 14. Amending changes nothing but that one command's value.
+15. However full the memory gets, a buoy can pull and acknowledge its commands, and an operator can sign in and withdraw one, also after a restart.
 
 ## Other rules
 - A newer command always replaces an older one for the same setting, so a buoy has at most one pending for each.
@@ -39,6 +40,7 @@
 - A buoy is disconnected after 2 minutes of silence, or when a write to it has been stuck for 5 seconds. A change or a listing waits for such a write and for earlier changes to that queue, in the order that the server read them, and gets `try_later` after 15 seconds.
 - An operator is disconnected after 10 minutes of silence, or 1 minute before signing in.
 - At a shutdown, an operator's connection gets `error try_later` as it's closed, after any reply that was due. That's the answer to the next line, if one was sent.
-- While the disk is full, buoys are told to try later. When memory is short, `queue`, `queue_until` and `amend` get `try_later`, even for a shorter value, and buoys are still served.
+- While the disk is full, buoys are told to try later. When memory is short, `queue`, `queue_until` and `amend` get `try_later`, even for a shorter value.
+- A buoy takes memory from its first hello or change, even one that's refused. Without room for that, the hello or request gets `try_later`, even a `resume` or a `withdraw`. That comes sooner in a large fleet, by 256 bytes for each buoy.
 - Within 12 MB of that shortage, `list` gets `try_later` for a queue that holds over a 256th of the memory limit. So does `history` for such a history, within 1 MB of the shortage. Listings and histories are made one at a time, and one that has waited 15 seconds gets `try_later` too.
 - The tokens files are read at startup. Taking a buoy out of its file keeps its queue. The server won't start if a buoy and an operator share a token.

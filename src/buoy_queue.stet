@@ -17,6 +17,7 @@ pub type Refusal =
   | not_pending
   | too_late      // The deadline has already come.
   | cannot_amend  // The command isn't pending, or has been sent with another value.
+  | no_room       // Memory is short, so the change never reached its queue.
 
 pub type Queue {
   pub readonly pending: List<Pending> = [],

@@ -267,11 +267,18 @@ test "when memory is short, nothing can be queued and buoys are still served" {
     expect acknowledge("link", 1) == "2 rate 10"
     expect ask("list argo") == "ok 1 pending, last acknowledged 1\n2 sent rate 10"
     expect acknowledge("link", 2) == "done, closed"
-    expect ask("resume nemo 57") == "ok 0 dropped"
-    expect surface("link", "nemo", 57) == "done, closed"
+    expect ask("resume argo 57") == "ok 0 dropped"
+    expect surface("link", "argo", 57) == "done, closed"
+
+    // The server keeps nothing for nemo yet, and has no room to begin.
+    expect ask("resume nemo 57") == "error try_later"
+    expect surface("link", "nemo", 0) == "refused try_later, closed"
 
     runtime.simulate_memory_shortage(false)
-    expect ask("queue argo depth 900") == "ok 3"
+    expect ask("queue argo depth 900") == "ok 58"
+    expect ask("history nemo") == "ok 0 ended, last heard unknown"
+    expect ask("resume nemo 57") == "ok 0 dropped"
+    expect surface("link", "nemo", 57) == "done, closed"
   })
 }
 

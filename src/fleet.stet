@@ -5,12 +5,15 @@ must only panic explicitly
 import bytes { Bytes }
 import server/state_machine
 import ./buoy_queue { Queue, Refusal }
-import ./command { CommandId, Pending, Setting, Value }
+import ./command { CommandId, Pending, Setting, Value, max_value_size }
 import ./endings
 import ./history { History, Line }
 
 // A queue from an earlier build has no history until it changes, and so needs no room for one.
 pub type Fleet { queues: Map<Text, Queue> = Map(), histories: Map<Text, History> = Map() }
+
+// About what it takes to double both maps, for each buoy that's in them.
+const doubling_bytes_per_buoy = 256
 
 // A snapshot's rows are copied as they're written and read back, and if memory is too short for
 // that the server ends. A whole queue can take 4 MB, so a long one is saved as several rows.
@@ -71,8 +74,14 @@ pub Fleet is state_machine.InRows {
 
 // A change is written to the log, and applied again after a restart. Only one that was logged by a
 // build from before deadlines has no time.
-pub data Change { buoy: Text, action: Action, at: Moment? = none }
-pub Change is Bytes
+pub data Change {
+  buoy: Text,
+  action: Action,
+  at: Moment? = none,
+  room: Size = 0,  // The memory that was left for it. Only `check_room` looks, so it isn't logged.
+}
+
+pub Change is Bytes { skip room }
 
 pub type Action =
   | add(setting: Setting, value: Value)
@@ -83,6 +92,11 @@ pub type Action =
   | report(applied: CommandId, heard: Moment)  // A pull that a buoy asked for at that time.
   | expire                                     // Does only what every change begins with.
   | amend(id: CommandId, value: Value)
+
+// The other actions only end commands, whose lines have had their room since they were queued.
+pub fn Change.adds_a_value(self) -> Bool {
+  @action is :add(_, _) | :add_until(_, _, _) | :amend(_, _)
+}
 
 // The dropped commands are handed over without a copy, which there may be no memory for.
 pub type Outcome =
@@ -151,6 +165,26 @@ fn Fleet.copy_history(self, query: Query) -> History? {
   var past = @history_of(query.buoy)
   if @queues.get(query.buoy) is some(queue) { past.record(endings.expired_by(query.at, queue)) }
   if past.byte_count() <= query.max_bytes { past } else { none }
+}
+
+// Refuses a change that would take more memory than is left, before it's logged or applied.
+pub fn Fleet.check_room(self, change: Change) fails Refusal {
+  // However full the memory is, a command can be pulled, acknowledged and withdrawn.
+  claim if change.action is :pull(_) | :report(_, _) | :withdraw(_) {
+    if @queue_of(change.buoy).pending.size > 0 { succeeds }
+  }
+
+  // Nothing adds a buoy without room, not even a change that its queue would refuse.
+  claim if succeeds and change.room == 0 { @queues.has(change.buoy) or @histories.has(change.buoy) }
+
+  // A queue from an earlier build gets its history regardless, or it could never be emptied.
+  is_known = @histories.has(change.buoy)
+    or @queues.get(change.buoy) is some(queue) and not queue.pending.is_empty()
+
+  // Any new buoy may be the one that makes the maps double.
+  for_buoy = if is_known { 0 } else { (@queues.size + 1) * doubling_bytes_per_buoy }
+  for_value = if change.adds_a_value() { max_value_size } else { 0 }
+  if for_buoy > change.room - for_value { fail Refusal.no_room }
 }
 
 pub fn Fleet.apply(edit self, change: Change) -> Outcome fails Refusal {

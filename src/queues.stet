@@ -7,6 +7,7 @@ import server/state_machine
 import ./buoy_queue { Refusal, max_bytes }
 import ./command { Command, CommandId, Pending, Setting, Value }
 import ./fleet { Action, Change, Finding, Fleet, Outcome, Query, Subject, View }
+import ./memory
 import ./turns { Turn, in_turn }
 
 const max_wait_for_copy = 15s
@@ -19,16 +20,13 @@ pub fn run(folder: Path, serve: concurrent fn() fails error.Error) {
     Engine,
     folder,
     fleet.new,
-    // When memory is short, buoys can still empty their queues.
-    state_machine.Config<Change> { may_grow },
+    // Without this, the engine would refuse even a pull when memory is short.
+    state_machine.Config<Change> { may_grow: Change.adds_a_value },
     execute: (state, change) => state.apply(change),
     look_up: (state, query) => state.look_up(query),
     serve: serve,
+    precheck: (state, change) => state.check_room(change),
   )
-}
-
-fn may_grow(change: Change) -> Bool {
-  change.action is :add(_, _) | :add_until(_, _, _) | :amend(_, _)
 }
 
 pub fn add(buoy: Str, setting: Setting, value: Value, deadline: Moment?) -> CommandId {
@@ -116,7 +114,10 @@ fn execute(turn: Turn, action: Action) -> Outcome {
     last state_machine.execute<Fleet, Change, Query, Outcome> returned outcome and outcome == result
   }
 
-  state_machine.execute(Engine, Change { buoy: turn.buoy, action, at: Clock.now() })
+  change = Change { buoy: turn.buoy, action, at: Clock.now(), room: memory.room() }
+  state_machine.execute(Engine, change) catch Refusal(:no_room) {
+    fail error.new(507, "there's no room for the change")
+  }
 }
 
 // Returns a copy of the queue or the history, once the changes that were waiting for the buoy's

@@ -130,6 +130,11 @@ pub fn say_hello(buoy: Str, applied: CommandId = 0) -> net.Conn {
 // Says hello, and hangs up once it has an answer.
 pub fn call(buoy: Str, applied: CommandId = 0) -> Frame { receive(say_hello(buoy, applied)) }
 
+// Has each buoy call while there's room, so that it's served later even if it gets no commands.
+pub fn introduce(buoys: [Text]) {
+  for buoy in buoys { check(call(buoy) is :done, "a new buoy wasn't served") }
+}
+
 pub fn is_command(heard: Frame, id: CommandId) -> Bool { heard is :command(next) and next.id == id }
 
 // Announces id 0, acknowledges everything, and returns the commands that came.

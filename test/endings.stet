@@ -3,10 +3,13 @@
 import io
 import tasks
 import ../src/utc
-import ./driver { ask, ask_for_ids, check, fill, pull_all, save_tokens, start_under, stop }
+import ./driver {
+  ask, ask_for_ids, check, fill, introduce, pull_all, save_tokens, start_under, stop,
+}
 
 fn end_short_commands(buoys: [Text]) {
   server = start_under("16M")
+  introduce(buoys)
   queued = tasks.map(buoys, max_tasks: 20, buoy => fill(buoy, 150))
   check(queued[0].size == 1000 and queued[buoys.size - 1].size < 1000, "memory didn't run short")
 

@@ -1,7 +1,7 @@
 // Asks the built server for its largest replies, under several memory limits and at each step from
 // empty to full and back. A reply has to name every command, though a listing may be refused.
 import exec
-import ./driver { ask_for_ids, check, fill, save_tokens, start_server }
+import ./driver { ask_for_ids, check, fill, introduce, save_tokens, start_server }
 
 fn check_listing(buoy: Str, queued: [Int]) {
   if ask_for_ids("list {buoy}") is some(listed) { check(listed == queued, "a listing is wrong") }
@@ -11,6 +11,7 @@ fn fill_and_empty(memory_limit: Literal, buoy_count: Size) {
   buoys = List.filled_by(buoy_count, n => "buoy{n}-{memory_limit}")
   save_tokens(buoys)
   server = start_server([exec.EnvVar { name: "STET_MEMORY", value: "{memory_limit}" }])
+  introduce(buoys)
   queued = buoys.map(buoy => {
     ids = fill(buoy)
     check_listing(buoy, ids)

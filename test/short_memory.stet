@@ -2,7 +2,7 @@
 // beside operators who list those queues, and after a kill.
 import exec
 import tasks
-import ./driver { ask, check, fill, pull_all, save_tokens, start_server }
+import ./driver { ask, check, fill, introduce, pull_all, save_tokens, start_server }
 
 fn start_short_of_memory() -> exec.Child {
   start_server([exec.EnvVar { name: "STET_MEMORY", value: "64M" }])
@@ -14,6 +14,7 @@ fn main() {
   save_tokens(large + small)
 
   first_run = start_short_of_memory()
+  introduce(large)
   check(ask(small.map(buoy => "queue {buoy} depth 500")).all(reply => reply == "ok 1"), "no room")
   queued = large.map(buoy => fill(buoy))
   check(queued[0].size == 1000 and queued[15].size < 1000, "memory didn't run short")
