@@ -59,57 +59,93 @@ pub fn stop(server: exec.Child) {
   check(exec.stop(server, :term, 30s) is :exited(0), "the server didn't stop cleanly")
 }
 
-unique type Operator { socket: net.Conn, lines: streams.LineReader }
+pub unique type Operator { socket: net.Conn, lines: streams.LineReader }
 
-fn sign_in() -> Operator {
+pub fn sign_in() -> Operator {
   var operator = Operator {
     socket: net.connect("127.0.0.1", port(1)),
     lines: streams.LineReader.new(8192),
   }
 
-  operator.socket.add("login {token_of("ann")}\n")
-  check(operator.next_line() == "ok", "the operator wasn't let in")
+  check(operator.ask("login {token_of("ann")}") == "ok", "the operator wasn't let in")
   operator
 }
 
-fn Operator.next_line(edit self) -> Text {
+pub fn Operator.send(self, request: Str) { @socket.add("{request}\n") }
+
+pub fn Operator.next_line(edit self) -> Text {
   check(@socket.next_line(edit @lines), "a reply is missing")
   @lines.line().utf8_lossy()
+}
+
+// Returns the first line of the reply.
+pub fn Operator.ask(edit self, request: Str) -> Text {
+  @send(request)
+  @next_line()
+}
+
+// Reads all of the reply to a `list`, a `resume` or a `history`, or returns none for `try_later`.
+pub fn Operator.read_reply(edit self) -> List<Text>? {
+  first_line = @next_line()
+  if first_line == "error try_later" { return none }
+
+  count = first_line.split(' ').get(1)?.to_int() else panic("a reply began with {first_line}")
+  var reply = List<Text>()
+  reply.push(first_line)
+  for _ in 0..count { reply.push(@next_line()) }
+
+  reply
+}
+
+// The same, for just the commands' ids.
+pub fn Operator.read_ids(edit self) -> List<Int>? {
+  (try @read_reply())[1..].map(line => line.cut(' ').0.to_int() else panic("a line has no id"))
+}
+
+// Signs in and sends a request, and leaves the reply unread.
+pub fn begin(request: Str) -> Operator {
+  operator = sign_in()
+  operator.send(request)
+  operator
 }
 
 // Signs in as an operator, and returns the first `line_count` lines of each reply.
 pub fn ask(requests: [Text], line_count: Int = 1) -> List<Text> {
   var operator = sign_in(), replies = List<Text>()
   for request in requests {
-    operator.socket.add("{request}\n")
+    operator.send(request)
     for _ in 0..line_count { replies.push(operator.next_line()) }
   }
 
   replies
 }
 
-// Returns the ids of the commands in the reply to a `list`, a `resume` or a `history`, or none for
-// `try_later`.
 pub fn ask_for_ids(request: Str) -> List<Int>? {
-  var operator = sign_in(), ids = List<Int>()
-  operator.socket.add("{request}\n")
-  first_line = operator.next_line()
-  if first_line == "error try_later" { return none }
+  var operator = begin(request)
+  operator.read_ids()
+}
 
-  count = first_line.split(' ').get(1)?.to_int() else panic("{request} got {first_line}")
-  for _ in 0..count {
-    ids.push(operator.next_line().cut(' ').0.to_int() else panic("a line has no id"))
+// Queues s1 to s1000, stopping at any `try_later`, and returns their ids.
+pub fn fill(buoy: Str, value_size: Size = 4096) -> List<Int> {
+  var operator = sign_in(), ids = List<Int>()
+  for n in 1..=1000 {
+    reply = operator.ask("queue {buoy} s{n} {"v".repeat(value_size)}")
+    if reply == "error try_later" { break }
+    ids.push(reply.strip_prefix("ok ")?.to_int() else panic("a command got the reply {reply}"))
   }
 
   ids
 }
 
-// Tries to queue 1,000 commands, and returns the ids of those that were accepted.
-pub fn fill(buoy: Str, value_size: Size = 4096) -> List<Int> {
-  replies = ask(List.filled_by(1000, n => "queue {buoy} s{n} {"v".repeat(value_size)}"))
-  replies.filter(reply => reply != "error try_later").map(reply => {
-    reply.strip_prefix("ok ")?.to_int() else panic("a command got the reply {reply}")
-  })
+// Reads the listing of a buoy that was filled from id 1, or returns false for `try_later`.
+pub fn Operator.read_full_listing(edit self) -> Bool {
+  reply = @read_reply() else return false
+  check(reply[0] == "ok 1000 pending, last acknowledged 0", "a listing began with {reply[0]}")
+  for n in 1..=1000 {
+    check(reply[n] == "{n} waiting s{n} {"v".repeat(4096)}", "a listing has a wrong line")
+  }
+
+  true
 }
 
 pub fn receive(socket: net.Conn) -> Frame {
