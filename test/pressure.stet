@@ -1,0 +1,97 @@
+// Puts the built server's memory under drawn mixes of load. Whatever the mix, each call has to get
+// its whole answer or try_later, a buoy has to be served, and an operator has to be able to
+// withdraw.
+import exec
+import io
+import random { Rng }
+import tasks
+import ./driver {
+  Operator, ask, begin, call, check, fill, introduce, is_command, pull_all, save_tokens,
+  start_under, stop,
+}
+
+const step_count = 40
+const max_unread = 12
+const value_sizes: [Size] = [260, 1000, 4096, 4096]
+const long_requests: [Str] = ["list B", "list B", "history B", "resume B 1000"]
+
+type Step = fill | pull | leave_unread | read | read_together
+
+type Load { rng: Rng, filled: List<Text> = [], unread: List<Operator> = [] }
+
+fn loaded_buoys() -> List<Text> { List.filled_by(3 * step_count + 1, n => "b{n}") }
+
+fn Load.draw<T: Copy>(edit self, items: [T]) -> T { @rng.choice(items) else panic("it has items") }
+
+fn Load.draw_request(edit self) -> Text {
+  buoy = @draw(copy @filled)
+  @draw(long_requests).replace("B", buoy)
+}
+
+// No buoy here has a gap in its ids.
+fn read_to_the_end(edit operator: Operator) {
+  ids = operator.read_ids() else return
+  check(ids.is_empty() or ids == List.filled_by(ids.size, n => ids[0] + n), "a line is missing")
+}
+
+fn Load.fill(edit self, count: Size) {
+  buoys = loaded_buoys()[@filled.size..].first_items(count).map(buoy => Text(buoy))
+  size = @draw(value_sizes)
+  _ = tasks.map(buoys, buoy => fill(buoy, size))
+  @filled.extend(buoys)
+}
+
+fn Load.take_step(edit self) {
+  match @draw(Step.all) {
+    :fill => @fill(@rng.between(1, 3))
+    :pull => _ = pull_all(@draw(copy @filled))
+    :leave_unread => {
+      for _ in 0..min(4, max_unread - @unread.size) { @unread.push(begin(@draw_request())) }
+    }
+    :read => {
+      var operator = @unread.pop() else return
+      read_to_the_end(edit operator)
+    }
+    :read_together => {
+      requests = List.filled_by(8, _ => @draw_request())
+      _ = tasks.map(requests, request => {
+        var operator = begin(request)
+        read_to_the_end(edit operator)
+      })
+    }
+  }
+}
+
+fn check_that_x_is_served(withdrawn: Int) {
+  check(is_command(call("x"), 1), "x wasn't served")
+  check(ask(["withdraw x {withdrawn}"]) == ["ok unsent"], "a withdrawal failed")
+}
+
+fn try_a_mix(seed: Int, memory_limit: Literal) {
+  Log.line("trying mix {seed} under {memory_limit}")
+  first_run = start_under(memory_limit)
+  introduce(loaded_buoys())
+  check(fill("x", 1).size == 1000, "there was no room")
+
+  var load = Load { rng: random.new(seed) }
+  load.fill(1)
+  for n in 0..step_count {
+    load.take_step()
+    check_that_x_is_served(n + 2)
+  }
+
+  for edit operator in load.unread { read_to_the_end(edit operator) }
+
+  _ = exec.stop(first_run, :kill, 10s)
+  second_run = start_under(memory_limit)
+  check_that_x_is_served(1000)
+  stop(second_run)
+  io.remove_tree("data")
+}
+
+fn main() {
+  save_tokens(loaded_buoys() + ["x"])
+  for seed in 0..4 { try_a_mix(seed, "16M") }
+  for seed in 4..6 { try_a_mix(seed, "32M") }
+  for seed in 6..8 { try_a_mix(seed, "64M") }
+}
