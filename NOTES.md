@@ -19,6 +19,7 @@ None.
 13. Once `amend` has answered `ok`, the value that it overwrote is never sent, even after a restart or a power cut.
 14. Amending changes nothing but that one command's value.
 15. However full the memory gets, a buoy can pull and acknowledge its commands, and an operator can sign in and withdraw one, also after a restart.
+16. Short memory never cuts anyone off: a hello or a request gets its whole answer, or `try_later`.
 
 ## Other rules
 - A newer command always replaces an older one for the same setting, so a buoy has at most one pending for each.
@@ -42,5 +43,5 @@ None.
 - At a shutdown, an operator's connection gets `error try_later` as it's closed, after any reply that was due. That's the answer to the next line, if one was sent.
 - While the disk is full, buoys are told to try later. When memory is short, `queue`, `queue_until` and `amend` get `try_later`, even for a shorter value.
 - A buoy takes memory from its first hello or change, even one that's refused. Without room for that, the hello or request gets `try_later`, even a `resume` or a `withdraw`. That comes sooner in a large fleet, by 256 bytes for each buoy.
-- Within 12 MB of that shortage, `list` gets `try_later` for a queue that holds over a 256th of the memory limit. So does `history` for such a history, within 1 MB of the shortage. Listings and histories are made one at a time, and one that has waited 15 seconds gets `try_later` too.
+- Within 5 MB of that shortage, `list` gets `try_later` for a queue that holds over a 256th of the memory limit. So does `history` for such a history, within 420 KB of the shortage. Smaller ones and `resume` then get it only while other replies use up their share of the memory. Listings and histories are made one at a time, and one that has waited 15 seconds gets `try_later` too.
 - The tokens files are read at startup. Taking a buoy out of its file keeps its queue. The server won't start if a buoy and an operator share a token.

@@ -162,8 +162,9 @@ pub fn Queue.resume_after(edit self, applied: CommandId) -> List<Pending> fails 
   if applied <= @last_sent { fail Refusal.not_ahead }
   if Int(applied) - @last_queued > max_jump { fail Refusal.too_far }
 
-  dropped = @pending.filter(waiting => waiting.id <= applied)
-  @pending.retain(waiting => waiting.id > applied)
+  // The commands are moved, since there may be no memory for a copy.
+  kept = @pending.split_off(@pending.count(waiting => waiting.id <= applied))
+  dropped = replace(edit @pending, kept)
   @last_queued = max(@last_queued, applied)
   @last_sent = applied
   @last_acknowledged = applied

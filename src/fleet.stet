@@ -119,7 +119,7 @@ pub table Subject | max_bytes: Size {
 pub type View = queue(Queue) | history(History)
 
 // There's no view if it would have been too large.
-pub data Finding { view: View?, has_unsaved_expiry: Bool }
+pub data Finding { view: Frozen<View>?, has_unsaved_expiry: Bool }
 
 pub fn new() -> Fleet { Fleet {} }
 
@@ -146,7 +146,7 @@ pub fn Fleet.look_up(self, query: Query) -> Finding {
 
   has_unsaved_expiry = @queues.get(query.buoy) is some(queue)
     and queue.pending.any(waiting => waiting.has_expired(query.at))
-  Finding { view: @view(query), has_unsaved_expiry }
+  Finding { view: @view(query).map(copied => Frozen.of(copied)), has_unsaved_expiry }
 }
 
 fn Fleet.view(self, query: Query) -> View? {

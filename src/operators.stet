@@ -8,6 +8,7 @@ import ./buoy_queue { Refusal }
 import ./command { CommandId, Pending, Setting, Value }
 import ./fleet { Action, Subject, View }
 import ./history { Line }
+import ./memory { Held }
 import ./queues
 import ./utc
 
@@ -27,7 +28,7 @@ type Verb =
   | withdraw(id: CommandId)
   | amend(id: CommandId, value: Value)
 
-type Reply = line(Text) | view(View) | dropped(Frozen<List<Pending>>)
+type Reply = line(Text) | view(Held<View>) | dropped(Held<List<Pending>>)
 
 fn parse_request(line: [u8]) -> Request? {
   text = try line.utf8()
@@ -188,7 +189,7 @@ fn carry_out(request: Request) -> Reply {
 fn send_reply(edit connection: listener.Connection, reply: Reply) {
   match reply {
     :line(text) => connection.send(text)
-    :view(:queue(queue)) => {
+    :view(Held { contents: :queue(queue), .. }) => {
       connection.send(
         "ok {queue.pending.size} pending, last acknowledged {queue.last_acknowledged}\n"
       )
@@ -197,12 +198,12 @@ fn send_reply(edit connection: listener.Connection, reply: Reply) {
         connection.send(line_for(waiting, status))
       }
     }
-    :view(:history(past)) => {
+    :view(Held { contents: :history(past), .. }) => {
       heard = past.last_heard.map(utc.format) else "unknown"
       connection.send("ok {past.lines.size} ended, last heard {heard}\n")
       for ended in past.lines { connection.send(history_line_for(ended)) }
     }
-    :dropped(commands) => {
+    :dropped(Held { contents: commands, .. }) => {
       connection.send("ok {commands.size} dropped\n")
       for dropped in commands { connection.send(line_for(dropped, "dropped")) }
     }

@@ -1,13 +1,12 @@
 // How connections reach the saved queues. Each call returns once what it did is on disk.
 import error
-import runtime
-import server/config
 import server/slots
 import server/state_machine
 import ./buoy_queue { Refusal, max_bytes }
 import ./command { Command, CommandId, Pending, Setting, Value }
 import ./fleet { Action, Change, Finding, Fleet, Outcome, Query, Subject, View }
-import ./memory
+import ./history
+import ./memory { Held, Hold }
 import ./turns { Turn, in_turn }
 
 const max_wait_for_copy = 15s
@@ -78,11 +77,13 @@ fn pull_and_send<E>(turn: Turn, pull: Action, send: fn(Command) fails E) -> Deli
 }
 
 // Returns the commands that were dropped.
-pub fn resume_after(buoy: Str, applied: CommandId) -> Frozen<List<Pending>> {
+pub fn resume_after(buoy: Str, applied: CommandId) -> Held<List<Pending>> {
   in_turn(buoy, turn => {
+    // They aren't freed until they've been sent, so meanwhile their lines take memory of their own.
+    hold = memory.hold(memory_for(history.max_bytes))
     :resumed(dropped) =
       execute(turn, :resume_after(applied)) else panic("resuming gives the dropped commands")
-    dropped
+    Held { contents: dropped, hold }
   })
 }
 
@@ -122,44 +123,46 @@ fn execute(turn: Turn, action: Action) -> Outcome {
 
 // Returns a copy of the queue or the history, once the changes that were waiting for the buoy's
 // turn are over.
-pub fn view(buoy: Str, subject: Subject) -> View {
+pub fn view(buoy: Str, subject: Subject) -> Held<View> {
   // The time is read in the turn, so that a command which has expired by then can't still end in
   // some other way. The turn isn't kept, or the buoy would wait for other listings.
   now = in_turn(buoy, _ => Clock.now())
 
-  // A copy that there's no room to hand over stays with the engine, and leaves the buoys no memory.
-  // So copies are made one at a time, and only if they fit.
-  Finding { view: copied, has_unsaved_expiry } = slots.run_when_free_by_size(
+  // Copies are made one at a time, so that each is counted before the next looks for room.
+  (finding, hold) = slots.run_when_free_by_size(
     "copy",
     max_bytes,
     max_bytes,
     max_wait_for_copy,
     () => {
-      state_machine.look_up(Engine, Query {
-        buoy,
-        subject,
-        at: now,
-        max_bytes: room_for_copy(subject),
-      })
+      (size, set_aside) = room_for_copy(subject)
+      (state_machine.look_up(Engine, Query { buoy, subject, at: now, max_bytes: size }), set_aside)
     },
   ) else fail error.new(503, "other queues are being copied")
 
   // Otherwise, setting the clock back could revive a command that was shown as expired. If the disk
   // is full, the operator still gets an answer, and a later change saves the expiry.
-  if has_unsaved_expiry {
+  if finding.has_unsaved_expiry {
     save_expiry(buoy) catch error.Error(failure) {
       Log.line("couldn't save an expiry for buoy {buoy}: {failure}")
     }
   }
 
-  copied else fail error.new(507, "there's no room for the copy")
+  contents = finding.view else fail error.new(507, "there's no room for the copy")
+  Held { contents, hold }
 }
 
 fn save_expiry(buoy: Str) { _ = in_turn(buoy, turn => execute(turn, :expire)) }
 
-// The engine's copy and the caller's may be held at once, and this leaves room for a third. When
-// memory is short, the runtime still lets a connection have about a 70th of the limit.
-fn room_for_copy(subject: Subject) -> Size {
-  limit = runtime.read(:memory_limit) else return subject.max_bytes
-  if config.has_memory_for_growth(3 * subject.max_bytes) { subject.max_bytes } else { limit / 256 }
+// Returns how many bytes a copy may hold. Unless there's room to keep the largest, it has to be
+// small, and memory is set aside for it.
+fn room_for_copy(subject: Subject) -> (Size, Hold?) {
+  limit = memory.limit() else return (subject.max_bytes, none)
+  if memory.room() >= memory_for(subject.max_bytes) { return (subject.max_bytes, none) }
+
+  size = min(limit / 256, subject.max_bytes)
+  (size, memory.hold(memory_for(size)))
 }
+
+// The most that a thousand commands or lines take, if their settings and values have this size.
+fn memory_for(byte_count: Size) -> Size { byte_count + byte_count / 8 + 120_000 }

@@ -36,7 +36,7 @@ fn end_short_commands(buoys: [Text]) {
 fn expire_the_largest_queue() {
   server = start_under("16M")
   began = Clock.monotonic()
-  check(fill("timer").size == 1000, "there was no room")
+  check(fill("timer", 1).size == 1000, "there was no room")
   deadline = (Clock.now() + (Clock.monotonic() - began) * 5 + 5s).round_up(1s)
 
   command = "queue_until largest {utc.format(deadline)}"

@@ -13,11 +13,15 @@ import ./driver {
 const step_count = 40
 const max_unread = 12
 const value_sizes: [Size] = [260, 1000, 4096, 4096]
-const long_requests: [Str] = ["list B", "list B", "history B", "resume B 1000"]
 
 type Step = fill | pull | leave_unread | read | read_together
 
-type Load { rng: Rng, filled: List<Text> = [], unread: List<Operator> = [] }
+type Load {
+  rng: Rng,
+  filled: List<Text> = [],
+  resumed: Set<Text> = Set(),
+  unread: List<Operator> = [],
+}
 
 fn loaded_buoys() -> List<Text> { List.filled_by(3 * step_count + 1, n => "b{n}") }
 
@@ -25,7 +29,14 @@ fn Load.draw<T: Copy>(edit self, items: [T]) -> T { @rng.choice(items) else pani
 
 fn Load.draw_request(edit self) -> Text {
   buoy = @draw(copy @filled)
-  @draw(long_requests).replace("B", buoy)
+  match @rng.below(4) {
+    0 if not @resumed.has(buoy) => {
+      @resumed.add(buoy)
+      "resume {buoy} 2000"
+    }
+    1 => "history {buoy}"
+    else => "list {buoy}"
+  }
 }
 
 // No buoy here has a gap in its ids.
