@@ -7,6 +7,7 @@ import net
 import settings
 import streams
 import ../src/command { Command, CommandId }
+import ../src/envelope { Envelope }
 import ../src/frame { Frame }
 
 pub fn check(holds: Bool, problem: Str) {
@@ -69,6 +70,13 @@ pub fn sign_in() -> Operator {
 
   check(operator.ask("login {token_of("ann")}") == "ok", "the operator wasn't let in")
   operator
+}
+
+// Connects to the operators' port, and sends 8,000 bytes of a line.
+pub fn begin_a_line() -> net.Conn {
+  socket = net.connect("127.0.0.1", port(1))
+  socket.add("x".repeat(8000))
+  socket
 }
 
 pub fn Operator.send(self, request: Str) { @socket.add("{request}\n") }
@@ -156,6 +164,13 @@ pub fn receive(socket: net.Conn) -> Frame {
   }
 }
 
+// Connects to the buoys' port, and sends 8,000 bytes of a longer frame.
+pub fn begin_a_frame() -> net.Conn {
+  socket = net.connect("127.0.0.1", port(0))
+  socket.add(envelope.seal(Envelope { kind: 'H', body: List.filled(8100, u8(0)) })[..8000])
+  socket
+}
+
 // Announces an id on a new connection.
 pub fn say_hello(buoy: Str, applied: CommandId = 0) -> net.Conn {
   socket = net.connect("127.0.0.1", port(0))
@@ -170,6 +185,8 @@ pub fn call(buoy: Str, applied: CommandId = 0) -> Frame { receive(say_hello(buoy
 pub fn introduce(buoys: [Text]) {
   for buoy in buoys { check(call(buoy) is :done, "a new buoy wasn't served") }
 }
+
+pub fn is_put_off(heard: Frame) -> Bool { heard is :refused(:try_later) }
 
 pub fn is_command(heard: Frame, id: CommandId) -> Bool { heard is :command(next) and next.id == id }
 

@@ -1,0 +1,39 @@
+// Fills the built server's memory, and then has 200 buoys surface together, or 200 strangers call
+// at each port.
+import tasks
+import ./driver {
+  ask, begin_a_frame, begin_a_line, call, check, fill, is_command, is_put_off, receive, save_tokens,
+  say_hello, start_under, stop,
+}
+
+fn surface_together(fleet: [Text]) {
+  links = fleet.map(buoy => say_hello(buoy))
+  heard = links.map(link => receive(link))
+  check(heard.all(each => is_command(each, 1) or is_put_off(each)), "a buoy got a wrong answer")
+  check(heard.count(each => is_command(each, 1)) >= 40, "too few buoys were served")
+  check(ask(["withdraw b0 2"]) == ["ok unsent"], "the operator wasn't served")
+}
+
+fn surface_among_strangers(fleet: [Text]) {
+  _strangers = List.filled_by(200, _ => (begin_a_frame(), begin_a_line()))
+  _ = tasks.sleep(1s)
+  for buoy in fleet[..20] {
+    check(is_command(call(buoy), 1), "strangers shut a buoy out")
+  }
+
+  check(ask(["withdraw b0 3"]) == ["ok unsent"], "the operator wasn't served")
+}
+
+fn main() {
+  fleet = List.filled_by(200, n => "f{n}")
+  save_tokens(fleet + ["b0", "b1", "b2"])
+  server = start_under("16M")
+  replies = ask(fleet.map(buoy => "queue {buoy} depth {"v".repeat(4096)}"))
+  check(replies.all(reply => reply == "ok 1"), "there was no room")
+  check(["b0", "b1", "b2"].map(buoy => fill(buoy))[2].size < 1000, "memory didn't run short")
+
+  surface_together(fleet)
+  _ = tasks.sleep(1s)
+  surface_among_strangers(fleet)
+  stop(server)
+}
