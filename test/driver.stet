@@ -62,15 +62,21 @@ pub fn stop(server: exec.Child) {
 
 pub unique type Operator { socket: net.Conn, lines: streams.LineReader }
 
-pub fn sign_in() -> Operator {
+// Returns none for `try_later`.
+pub fn try_to_sign_in() -> Operator? {
   var operator = Operator {
     socket: net.connect("127.0.0.1", port(1)),
     lines: streams.LineReader.new(8192),
   }
 
-  check(operator.ask("login {token_of("ann")}") == "ok", "the operator wasn't let in")
+  reply = operator.ask("login {token_of("ann")}")
+  if reply == "error try_later" { return none }
+
+  check(reply == "ok", "a login got the reply {reply}")
   operator
 }
+
+pub fn sign_in() -> Operator { try_to_sign_in() else panic("the operator wasn't let in") }
 
 // Connects to the operators' port, and sends 8,000 bytes of a line.
 pub fn begin_a_line() -> net.Conn {

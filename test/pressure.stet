@@ -6,15 +6,15 @@ import io
 import random { Rng }
 import tasks
 import ./driver {
-  Operator, ask, begin, call, check, fill, introduce, is_command, pull_all, save_tokens,
-  start_under, stop,
+  Operator, ask, begin, begin_a_frame, begin_a_line, call, check, fill, introduce, is_command,
+  is_put_off, pull_all, receive, save_tokens, say_hello, start_under, stop, try_to_sign_in,
 }
 
 const step_count = 40
 const max_unread = 12
 const value_sizes: [Size] = [260, 1000, 4096, 4096]
 
-type Step = fill | pull | leave_unread | read | read_together
+type Step = fill | pull | leave_unread | read | read_together | crowd
 
 type Load {
   rng: Rng,
@@ -24,6 +24,8 @@ type Load {
 }
 
 fn loaded_buoys() -> List<Text> { List.filled_by(3 * step_count + 1, n => "b{n}") }
+
+fn crowd_buoys() -> List<Text> { List.filled_by(200, n => "c{n}") }
 
 fn Load.draw<T: Copy>(edit self, items: [T]) -> T { @rng.choice(items) else panic("it has items") }
 
@@ -52,6 +54,28 @@ fn Load.fill(edit self, count: Size) {
   @filled.extend(buoys)
 }
 
+// Strangers, buoys and operators all call at once. Each operator that's let in sends a batch, whose
+// values are spaces, since those make the most words.
+fn Load.crowd(edit self) {
+  _strangers = List.filled_by(@draw([0, 200]), _ => (begin_a_frame(), begin_a_line()))
+  links = crowd_buoys().first_items(@draw([50, 200])).map(buoy => say_hello(buoy))
+  for link in links {
+    heard = receive(link)
+    check(heard is :command(_) or is_put_off(heard), "a buoy got a wrong answer")
+  }
+
+  var operators = List.filled_by(@draw([10, 200]), _ => try_to_sign_in())
+  tasks.each(edit operators, (n, signed_in) => {
+    if edit signed_in is some(operator) {
+      operator.send(List.filled(30, "queue c{n} depth {" ".repeat(4096)}").join("\n"))
+      for _ in 0..30 {
+        reply = operator.next_line()
+        check(reply.starts_with("ok ") or reply == "error try_later", "a batch got {reply}")
+      }
+    }
+  })
+}
+
 fn Load.take_step(edit self) {
   match @draw(Step.all) {
     :fill => @fill(@rng.between(1, 3))
@@ -70,6 +94,10 @@ fn Load.take_step(edit self) {
         read_to_the_end(edit operator)
       })
     }
+    :crowd => {
+      @crowd()
+      _ = tasks.sleep(300ms)  // for the server to see that they've hung up
+    }
   }
 }
 
@@ -83,6 +111,8 @@ fn try_a_mix(seed: Int, memory_limit: Literal) {
   first_run = start_under(memory_limit)
   introduce(loaded_buoys())
   check(fill("x", 1).size == 1000, "there was no room")
+  replies = ask(crowd_buoys().map(buoy => "queue {buoy} depth 500"))
+  check(replies.all(reply => reply == "ok 1"), "there was no room")
 
   var load = Load { rng: random.new(seed) }
   load.fill(1)
@@ -101,7 +131,7 @@ fn try_a_mix(seed: Int, memory_limit: Literal) {
 }
 
 fn main() {
-  save_tokens(loaded_buoys() + ["x"])
+  save_tokens(loaded_buoys() + crowd_buoys() + ["x"])
   for seed in 0..4 { try_a_mix(seed, "16M") }
   for seed in 4..6 { try_a_mix(seed, "32M") }
   for seed in 6..8 { try_a_mix(seed, "64M") }

@@ -1,6 +1,7 @@
 // Fills the built server's memory, and then has 200 buoys surface together, or 200 strangers call
 // at each port.
 import tasks
+import ../src/frame
 import ./driver {
   ask, begin_a_frame, begin_a_line, call, check, fill, is_command, is_put_off, receive, save_tokens,
   say_hello, start_under, stop,
@@ -24,6 +25,18 @@ fn surface_among_strangers(fleet: [Text]) {
   check(ask(["withdraw b0 3"]) == ["ok unsent"], "the operator wasn't served")
 }
 
+// Each buoy that's let in repeats a stale acknowledgement, far faster than those can be saved.
+fn surface_in_a_loop(fleet: [Text]) {
+  stale = frame.encode(:acknowledge(0))
+  frames = concat([List.filled(7000, stale).join([]), frame.encode(:acknowledge(1))])
+  links = fleet.map(buoy => say_hello(buoy))
+  _ = tasks.map(links, link => {
+    if is_put_off(receive(link)) { return }
+    link.add(frames)
+    check(receive(link) is :done, "a buoy's last acknowledgement wasn't taken")
+  })
+}
+
 fn main() {
   fleet = List.filled_by(200, n => "f{n}")
   save_tokens(fleet + ["b0", "b1", "b2"])
@@ -35,5 +48,7 @@ fn main() {
   surface_together(fleet)
   _ = tasks.sleep(1s)
   surface_among_strangers(fleet)
+  _ = tasks.sleep(1s)
+  surface_in_a_loop(fleet)
   stop(server)
 }
