@@ -32,6 +32,7 @@ None.
 - A command's value is fixed once it's listed as `sent`, even if it never arrived. Amending it to that same value still gets `ok`, since the id keeps its meaning, so an `amend` whose reply was lost can be sent again while the command is pending.
 - Queuing the same value twice makes two commands, so that a mission can be reloaded again. An operator who retries may therefore have a command applied twice.
 - A connection carries each command once, so a replayed acknowledgement may get no answer.
+- A port that's full makes room for a new caller by ending a connection that hasn't signed in, and otherwise answers `try_later`.
 - A buoy's connections share its queue. When one is closed for a fifth, a hello or an acknowledgement that was being saved still counts, and one that was waiting for the buoy's turn doesn't.
 - A connection that hangs up while it waits for the disk or the buoy's turn counts toward the four until that wait is over.
 - A command is listed as `sent` once the server has tried to send it, whether or not it arrived. That's saved before the write, so a command whose deadline comes during that save is `expired sent`, though it was never written.

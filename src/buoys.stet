@@ -7,11 +7,13 @@ import ./access { Access }
 import ./buoy_queue { Refusal }
 import ./command { CommandId }
 import ./frame { Frame, Reason }
+import ./memory
 import ./queues
 import ./seats
 
 pub const options: listener.Options = listener.Options {
   files_per_connection: 0,
+  memory_per_connection: memory.bytes_per_buoy_connection,
   // Otherwise a hello that looks like STUN is dropped. A browser's request is a bad frame anyway.
   http: true,
   idle_timeout: 2m,

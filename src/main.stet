@@ -12,6 +12,7 @@ import ./frame
 import ./operators
 import ./queues { Engine }
 import ./seats
+import ./small_reads { SmallReads }
 import ./turns
 
 data Options is cli.Cli {
@@ -71,7 +72,7 @@ pub fn main() {
   system.private_file_modes()  // so that this machine's other users can't read what it saves
   options = cli.read<Options>("buoy-queue")
   tokens = access.load(options.buoy_tokens.path(), options.operator_tokens.path())
-  with Engine = state_machine.new() {
+  with Engine = state_machine.new(), Net = SmallReads {} {
     queues.run(options.data.path(), () => {
       _ = tasks.all(
         () => serve_buoys(options.buoys, tokens),

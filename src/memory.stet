@@ -5,11 +5,16 @@ import runtime
 
 // What's kept includes the tokens, the queues, the histories and any large listing. Its share has
 // to be well over a half, since a snapshot borrows whatever is free below that.
-const kept_percent = 65
-const code_size = 1_500_000  // The runtime counts about this much of the program itself.
+const kept_percent = 66
+const code_size = 2_200_000  // The runtime counts about this much of the program itself.
 
 // Other replies have this share to themselves, so that they can be sent when the rest is full.
 const replies_percent = 4
+
+// Connections get the rest. The listener lets each port have a quarter of the limit, which is more
+// than is left, so these are several times the 40 KB or so that a busy one really takes.
+pub const bytes_per_buoy_connection = 128 << 10
+pub const bytes_per_operator_connection = 160 << 10
 
 pub fn limit() -> Size? { runtime.read(:memory_limit).map(bytes => Size(bytes)) }
 

@@ -16,6 +16,7 @@ const max_line_size = 8192
 
 pub const options: listener.Options = listener.Options {
   files_per_connection: 0,
+  memory_per_connection: memory.bytes_per_operator_connection,
   shutdown_timeout: 4s,
 }
 
@@ -32,26 +33,34 @@ type Reply = line(Text) | view(Held<View>) | dropped(Held<List<Pending>>)
 
 fn parse_request(line: [u8]) -> Request? {
   text = try line.utf8()
-  if text.char_list().any(char => char.is_unsafe_to_print()) { return none }
+  if text.chars.any(char => char.is_unsafe_to_print()) { return none }
 
-  words = text.split(' ').list()
-  verb: Verb = match words {
-    ["queue", _, setting, ..] => {
-      :queue(try Setting.of(setting), try Value.of(words[3..].join(" ")), none)
+  // A list of all the words could take far more memory than the line.
+  (name, after_name) = text.cut(' ')
+  (buoy, after_buoy) = (try after_name).cut(' ')
+  verb: Verb = match (name, after_buoy) {
+    ("queue", some(words)) => try parse_command(words, none)
+    ("queue_until", some(words)) => {
+      (time, after_time) = words.cut(' ')
+      try parse_command(try after_time, try utc.parse(time))
     }
-    ["queue_until", _, time, setting, ..] => {
-      deadline = try utc.parse(time)
-      :queue(try Setting.of(setting), try Value.of(words[4..].join(" ")), deadline)
+    ("list", none) => :show(:queue)
+    ("history", none) => :show(:history)
+    ("resume", some(id)) => :resume(try parse_id(id))
+    ("withdraw", some(id)) => :withdraw(try parse_id(id))
+    ("amend", some(words)) => {
+      (id, value) = words.cut(' ')
+      :amend(try parse_id(id), try Value.of(value else ""))
     }
-    ["list", _] => :show(:queue)
-    ["history", _] => :show(:history)
-    ["resume", _, id] => :resume(try parse_id(id))
-    ["withdraw", _, id] => :withdraw(try parse_id(id))
-    ["amend", _, id, ..] => :amend(try parse_id(id), try Value.of(words[3..].join(" ")))
     else => return none
   }
 
-  Request { buoy: words[1], verb }
+  Request { buoy, verb }
+}
+
+fn parse_command(words: Str, deadline: Moment?) -> Verb? {
+  (setting, value) = words.cut(' ')
+  :queue(try Setting.of(setting), try Value.of(value else ""), deadline)
 }
 
 fn parse_id(word: Str) -> CommandId? { u32.of(try word.parse_digits(10)) }
@@ -95,7 +104,6 @@ pub fn handle_connection(edit connection: listener.Connection, tokens: Access) {
     request = parse_request(connection.read_line(max_line_size))
       else return connection.send("error bad_request\n")
     send_reply(edit connection, reply_to(request, tokens))
-    connection.flush()  // The next request may have to wait for the disk.
   }
 }
 
@@ -188,26 +196,34 @@ fn carry_out(request: Request) -> Reply {
 // the operator would never learn which commands were dropped.
 fn send_reply(edit connection: listener.Connection, reply: Reply) {
   match reply {
-    :line(text) => connection.send(text)
+    :line(text) => send_line(edit connection, text)
     :view(Held { contents: :queue(queue), .. }) => {
-      connection.send(
-        "ok {queue.pending.size} pending, last acknowledged {queue.last_acknowledged}\n"
+      send_line(
+        edit connection,
+        "ok {queue.pending.size} pending, last acknowledged {queue.last_acknowledged}\n",
       )
       for waiting in queue.pending {
         status = if queue.was_sent(waiting.id) { "sent" } else { "waiting" }
-        connection.send(line_for(waiting, status))
+        send_line(edit connection, line_for(waiting, status))
       }
     }
     :view(Held { contents: :history(past), .. }) => {
       heard = past.last_heard.map(utc.format) else "unknown"
-      connection.send("ok {past.lines.size} ended, last heard {heard}\n")
-      for ended in past.lines { connection.send(history_line_for(ended)) }
+      send_line(edit connection, "ok {past.lines.size} ended, last heard {heard}\n")
+      for ended in past.lines { send_line(edit connection, history_line_for(ended)) }
     }
     :dropped(Held { contents: commands, .. }) => {
-      connection.send("ok {commands.size} dropped\n")
-      for dropped in commands { connection.send(line_for(dropped, "dropped")) }
+      send_line(edit connection, "ok {commands.size} dropped\n")
+      for dropped in commands { send_line(edit connection, line_for(dropped, "dropped")) }
     }
   }
+}
+
+// Output that's held back would take up to 64 KB, and the next request may have to wait for the
+// disk.
+fn send_line(edit connection: listener.Connection, line: Str) {
+  connection.send(line)
+  connection.flush()
 }
 
 fn line_for(listed: Pending, status: Str) -> Text {

@@ -5,7 +5,7 @@ import tasks
 import ../src/frame
 import ./driver { ask, check, pull_all, receive, save_tokens, say_hello, start_server }
 
-// Under this limit the port holds about 200 connections.
+// Under this limit the port holds 32 connections.
 fn start_small_server() -> exec.Child {
   start_server([exec.EnvVar { name: "STET_MEMORY", value: "16M" }])
 }

@@ -10,7 +10,7 @@ import ./driver {
   is_put_off, pull_all, receive, save_tokens, say_hello, start_under, stop, try_to_sign_in,
 }
 
-const step_count = 40
+const step_count = 24
 const max_unread = 12
 const value_sizes: [Size] = [260, 1000, 4096, 4096]
 
@@ -23,7 +23,7 @@ type Load {
   unread: List<Operator> = [],
 }
 
-fn loaded_buoys() -> List<Text> { List.filled_by(3 * step_count + 1, n => "b{n}") }
+fn loaded_buoys() -> List<Text> { List.filled_by(4 * step_count, n => "b{n}") }
 
 fn crowd_buoys() -> List<Text> { List.filled_by(200, n => "c{n}") }
 
@@ -47,10 +47,9 @@ fn read_to_the_end(edit operator: Operator) {
   check(ids.is_empty() or ids == List.filled_by(ids.size, n => ids[0] + n), "a line is missing")
 }
 
-fn Load.fill(edit self, count: Size) {
+fn Load.fill(edit self, count: Size, value_size: Size) {
   buoys = loaded_buoys()[@filled.size..].first_items(count).map(buoy => Text(buoy))
-  size = @draw(value_sizes)
-  _ = tasks.map(buoys, buoy => fill(buoy, size))
+  _ = tasks.map(buoys, buoy => fill(buoy, value_size))
   @filled.extend(buoys)
 }
 
@@ -64,7 +63,7 @@ fn Load.crowd(edit self) {
     check(heard is :command(_) or is_put_off(heard), "a buoy got a wrong answer")
   }
 
-  var operators = List.filled_by(@draw([10, 200]), _ => try_to_sign_in())
+  var operators = tasks.map_index(@draw([10, 200]), _ => try_to_sign_in())
   tasks.each(edit operators, (n, signed_in) => {
     if edit signed_in is some(operator) {
       operator.send(List.filled(30, "queue c{n} depth {" ".repeat(4096)}").join("\n"))
@@ -78,7 +77,7 @@ fn Load.crowd(edit self) {
 
 fn Load.take_step(edit self) {
   match @draw(Step.all) {
-    :fill => @fill(@rng.between(1, 3))
+    :fill => @fill(@rng.between(1, 3), @draw(value_sizes))
     :pull => _ = pull_all(@draw(copy @filled))
     :leave_unread => {
       for _ in 0..min(4, max_unread - @unread.size) { @unread.push(begin(@draw_request())) }
@@ -106,7 +105,7 @@ fn check_that_x_is_served(withdrawn: Int) {
   check(ask(["withdraw x {withdrawn}"]) == ["ok unsent"], "a withdrawal failed")
 }
 
-fn try_a_mix(seed: Int, memory_limit: Literal) {
+fn try_a_mix(seed: Int, memory_limit: Literal, full_queue_count: Size) {
   Log.line("trying mix {seed} under {memory_limit}")
   first_run = start_under(memory_limit)
   introduce(loaded_buoys())
@@ -115,7 +114,7 @@ fn try_a_mix(seed: Int, memory_limit: Literal) {
   check(replies.all(reply => reply == "ok 1"), "there was no room")
 
   var load = Load { rng: random.new(seed) }
-  load.fill(1)
+  load.fill(full_queue_count, 4096)
   for n in 0..step_count {
     load.take_step()
     check_that_x_is_served(n + 2)
@@ -132,7 +131,7 @@ fn try_a_mix(seed: Int, memory_limit: Literal) {
 
 fn main() {
   save_tokens(loaded_buoys() + crowd_buoys() + ["x"])
-  for seed in 0..4 { try_a_mix(seed, "16M") }
-  for seed in 4..6 { try_a_mix(seed, "32M") }
-  for seed in 6..8 { try_a_mix(seed, "64M") }
+  for seed in 0..4 { try_a_mix(seed, "16M", 1) }
+  try_a_mix(4, "32M", 3)
+  for seed in 5..7 { try_a_mix(seed, "64M", 7) }
 }

@@ -11,7 +11,7 @@ fn surface_together(fleet: [Text]) {
   links = fleet.map(buoy => say_hello(buoy))
   heard = links.map(link => receive(link))
   check(heard.all(each => is_command(each, 1) or is_put_off(each)), "a buoy got a wrong answer")
-  check(heard.count(each => is_command(each, 1)) >= 40, "too few buoys were served")
+  check(heard.count(each => is_command(each, 1)) >= 30, "too few buoys were served")
   check(ask(["withdraw b0 2"]) == ["ok unsent"], "the operator wasn't served")
 }
 
