@@ -50,6 +50,15 @@ pub fn ask(request: Str, operator: Str = "ann") -> Text {
   reply.utf8_lossy().trim_end()
 }
 
+// Signs in on Ann's connection, and queues s1 and on, with the largest values.
+pub fn fill(buoy: Str, count: Int = 1000, first_id: Int = 1) {
+  expect write_bytes("ann", "login {token_of("ann")}\n", 1s).bytes() == "ok\n"
+  for n in 0..count {
+    reply = write_bytes("ann", "queue {buoy} s{n + 1} {"v".repeat(4096)}\n", 1s)
+    expect reply.bytes() == "ok {first_id + n}\n"
+  }
+}
+
 // Asks for a history, and returns its lines with T in place of each time.
 pub fn untimed_history(buoy: Str) -> List<Text> {
   ask("history {buoy}").lines().map(line => {
