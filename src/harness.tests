@@ -50,11 +50,11 @@ pub fn ask(request: Str, operator: Str = "ann") -> Text {
   reply.utf8_lossy().trim_end()
 }
 
-// Signs in on Ann's connection, and queues s1 and on, with the largest values.
-pub fn fill(buoy: Str, count: Int = 1000, first_id: Int = 1) {
+// Signs in on Ann's connection, which it leaves open, and queues s1 and on.
+pub fn fill(buoy: Str, count: Int = 1000, value_size: Size = 4096, first_id: Int = 1) {
   expect write_bytes("ann", "login {token_of("ann")}\n", 1s).bytes() == "ok\n"
   for n in 0..count {
-    reply = write_bytes("ann", "queue {buoy} s{n + 1} {"v".repeat(4096)}\n", 1s)
+    reply = write_bytes("ann", "queue {buoy} s{n + 1} {"v".repeat(value_size)}\n", 1s)
     expect reply.bytes() == "ok {first_id + n}\n"
   }
 }

@@ -87,6 +87,8 @@ pub fn begin_a_line() -> net.Conn {
 
 pub fn Operator.send(self, request: Str) { @socket.add("{request}\n") }
 
+pub fn Operator.close_sending_side(self) { Net.shutdown(@socket) }
+
 pub fn Operator.next_line(edit self) -> Text {
   check(@socket.next_line(edit @lines), "a reply is missing")
   @lines.line().utf8_lossy()
