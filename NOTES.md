@@ -40,8 +40,8 @@ None.
 - An expiry is saved, and its memory freed, when that buoy is next heard from or named in a request that isn't told to try later. `list` and `history` show it even if the disk is too full to save it.
 - A leap second, such as `23:59:60`, is `bad_request`. So is an id in `withdraw` or `amend` that doesn't fit in 4 bytes, as in `resume`.
 - A buoy is disconnected after 2 minutes of silence, or when a write to it has been stuck for 5 seconds. A change or a listing waits for such a write and for earlier changes to that queue, in the order that the server read them, and gets `try_later` after 15 seconds.
-- An operator is disconnected after 10 minutes of silence, or 1 minute before signing in.
-- At a shutdown, an operator's connection gets `error try_later` as it's closed, after any reply that was due. That's the answer to the next line, if one was sent.
+- An operator is disconnected after 10 minutes of silence or of not reading a reply, or 1 minute before signing in. The server only sees reading in steps, of up to about 360 KB.
+- At a shutdown, an operator's connection gets `error try_later` as it's closed, after any reply that was due. That's the answer to the next line, if one was sent. A reply that's still unread after about 3 seconds is cut off.
 - While the disk is full, buoys are told to try later. When memory is short, `queue`, `queue_until` and `amend` get `try_later`, even for a shorter value.
 - A buoy takes memory from its first hello or change, even one that's refused. Without room for that, the hello or request gets `try_later`, even a `resume` or a `withdraw`. That comes sooner in a large fleet, by 256 bytes for each buoy.
 - Within 5 MB of that shortage, `list` gets `try_later` for a queue that holds over a 256th of the memory limit. So does `history` for such a history, within 420 KB of the shortage. Smaller ones and `resume` then get it only while other replies use up their share of the memory. Listings and histories are made one at a time, and one that has waited 15 seconds gets `try_later` too.

@@ -13,6 +13,7 @@ import ./queues
 import ./utc
 
 const max_line_size = 8192
+const max_pause = 10m  // A signed-in operator may be a person at a keyboard, or in a pager.
 
 pub const options: listener.Options = listener.Options {
   files_per_connection: 0,
@@ -96,14 +97,38 @@ pub fn handle_connection(edit connection: listener.Connection, tokens: Access) {
     :try_later => return connection.send("error try_later\n")
   }
 
-  connection.idle_timeout = 10m  // It may be a person at a keyboard.
+  connection.idle_timeout = max_pause
+  connection.write_timeout = max_pause
+  answer_requests(edit connection, tokens) catch listener.EndReason(reason) {
+    if reason is :closed | :idle | :too_long { wait_for_delivery(connection.socket) }
+    fail reason
+  }
+
+  wait_for_delivery(connection.socket)
+}
+
+fn answer_requests(edit connection: listener.Connection, tokens: Access) {
   loop {
     connection.mark_idle()
 
     // A bad line closes the connection, since the client may be speaking some other protocol.
     request = parse_request(connection.read_line(max_line_size))
-      else return connection.send("error bad_request\n")
+      else return send_line(edit connection, "error bad_request\n")
     send_reply(edit connection, reply_to(request, tokens))
+  }
+}
+
+// Waits while the end of a reply is still with the system, which would give up on it a few minutes
+// after the socket was closed.
+fn wait_for_delivery(socket: net.ConnId) {
+  var unsent = Net.unacked_bytes(socket), last_read = Clock.monotonic()
+  while unsent > 0 and Clock.monotonic() - last_read < max_pause {
+    if Net.peek(socket) is :broken or listener.is_draining() { return }
+    if tasks.sleep(100ms) is not :woke { return }
+
+    left = Net.unacked_bytes(socket)
+    if left < unsent { last_read = Clock.monotonic() }
+    unsent = left
   }
 }
 

@@ -33,7 +33,7 @@ fn read_with_pauses(request: Str, sequel: Sequel) -> (List<Text>, Bool) {
     :another_request => steps.push(test_peers.send(0, "list nemo\n"))
     :bad_line => steps.push(test_peers.send(0, "dive\n"))
     :long_line => steps.push(test_peers.send(0, "q".repeat(9000)))
-    :end_of_input => steps.push(Step { action: :shutdown })
+    :end_of_input => steps.push(Step { after_ms: 500, action: :shutdown })
   }
 
   var lines = List<Text>(), was_reset = false
