@@ -1,10 +1,13 @@
 // One server's life, in order: mistaken resumes, a modem in a loop, a restore from a backup, a
-// shutdown on a slow disk, and then commands that are withdrawn, expire or are amended.
+// shutdown on a slow disk, and then commands that are withdrawn, expire, are amended or
+// are dropped.
 import tasks
-import server/scenarios { close, kill, main_host, send_sigterm, set_disk_fault, start, write_bytes }
+import server/scenarios {
+  close, kill, main_host, send_sigterm, set_disk_fault, start, wait, write_bytes,
+}
 import ./frame
 import ./harness {
-  acknowledge, ask, deadline_in, hello, redial, state_after, surface, token_of, transmit,
+  acknowledge, ask, deadline_in, fill, hello, redial, state_after, surface, token_of, transmit,
   untimed_history, wait_until, with_server,
 }
 
@@ -308,6 +311,34 @@ fn amend_in_a_full_queue() {
   expect untimed_history("nemo").last() == "101506 T replaced unsent s500 2"
 }
 
+fn amend_a_sent_command() {
+  expect ask("queue argo depth 500") == "ok 2000012"
+  expect surface("argo", "argo", 2_000_010) == "2000012 depth 500"
+  close("argo")
+  expect ask("amend argo 2000012 900") == "error cannot_amend"
+  expect ask("amend argo 2000012 500") == "ok"
+  expect ask("list argo") == "ok 1 pending, last acknowledged 2000010\n2000012 sent depth 500"
+  expect surface("argo", "argo", 2_000_012) == "done, closed"
+}
+
+fn pause_in_a_reply() {
+  fill("argo", first_id: 2_000_013)
+  start_of_reply = write_bytes("ann", "resume argo 2001012\n", 0s).bytes()
+  wait(1s)
+  expect surface("argo", "argo", 2_000_012) == "done, closed"
+  expect surface("nemo", "nemo", 100_005) == "101007 s1 1"
+  wait(75s)
+
+  lines = (start_of_reply + write_bytes("ann", "", 1s).bytes()).utf8_lossy().lines()
+  expect lines.size == 1001 and lines[0] == "ok 1000 dropped"
+  for n in 1..=1000 {
+    expect lines[n] == "{2_000_012 + n} dropped s{n} {"v".repeat(4096)}"
+  }
+
+  expect write_bytes("ann", "withdraw argo 2001012\n", 1s).bytes() == "error not_pending\n"
+}
+
+// test/season.stet goes on from here, under memory limits.
 test "a server keeps its queues and their histories through a season" {
   set_time_limit(120s)
   with_server(() => {
@@ -332,5 +363,8 @@ test "a server keeps its queues and their histories through a season" {
     amend_again_and_again()
     amend_until_the_deadline()
     amend_in_a_full_queue()
+
+    amend_a_sent_command()
+    pause_in_a_reply()
   })
 }
