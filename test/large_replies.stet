@@ -1,7 +1,11 @@
 // Asks the built server for its largest replies, under several memory limits and at each step from
 // empty to full and back. A reply has to name every command, though a listing may be refused.
 import exec
-import ./driver { ask_for_ids, check, fill, introduce, save_tokens, start_server }
+import io
+import tasks
+import ./driver {
+  ask_for_ids, begin, check, fill, introduce, save_tokens, start_server, start_under, stop,
+}
 
 fn check_listing(buoy: Str, queued: [Int]) {
   if ask_for_ids("list {buoy}") is some(listed) { check(listed == queued, "a listing is wrong") }
@@ -27,9 +31,31 @@ fn fill_and_empty(memory_limit: Literal, buoy_count: Size) {
   check(exec.stop(server, :term, 30s) is :exited(0), "the server didn't stop cleanly")
 }
 
+// Under this limit the replies' share holds one resume, so a second only runs if that's given back.
+fn hang_up_in_a_reply() {
+  buoys = List.filled_by(16, n => "abandoned{n}")
+  save_tokens(buoys)
+  server = start_under("16M")
+  introduce(buoys)
+  queued = buoys.map(buoy => fill(buoy, 600))
+  check(queued[15].is_empty(), "memory didn't run short")
+
+  for buoy in buoys[..4] {
+    var operator = begin("resume {buoy} 1000")
+    check(operator.next_line() == "ok 1000 dropped", "a resume was refused")
+    _ = take operator
+    _ = tasks.sleep(200ms)
+    check(fill(buoys[15]).size < 1000, "memory didn't run short again")
+  }
+
+  stop(server)
+}
+
 fn main() {
   fill_and_empty("16M", 4)  // The runtime allows no lower limit.
   fill_and_empty("24M", 6)
   fill_and_empty("32M", 8)
   fill_and_empty("48M", 12)
+  io.remove_tree("data")
+  hang_up_in_a_reply()
 }
