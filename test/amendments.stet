@@ -1,11 +1,6 @@
 // Amends the built server's commands to the largest values until its memory is short, and checks
 // that after a kill each buoy gets just the values that were confirmed.
-import exec
-import ./driver { ask, check, fill, pull_commands, save_tokens, start_server }
-
-fn start_short_of_memory() -> exec.Child {
-  start_server([exec.EnvVar { name: "STET_MEMORY", value: "16M" }])
-}
+import ./driver { ask, check, fill, kill, pull_commands, save_tokens, start_under, stop }
 
 fn largest_value(id: Int) -> Text { id.zero_pad(4096) }
 
@@ -20,18 +15,18 @@ fn main() {
   buoys = List.filled_by(4, n => "buoy{n}")
   save_tokens(buoys)
 
-  first_run = start_short_of_memory()
+  first_run = start_under("16M")
   for buoy in buoys { check(fill(buoy, 1).size == 1000, "there was no room") }
 
   amended = buoys.map(buoy => amend_all(buoy))
   check(not amended[0].has(false) and amended[3].has(false), "memory didn't run short")
-  _ = exec.stop(first_run, :kill, 10s)
+  kill(first_run)
 
-  second_run = start_short_of_memory()
+  second_run = start_under("16M")
   for n, buoy in buoys {
     expected = List.filled_by(1000, at => if amended[n][at] { largest_value(at + 1) } else { "v" })
     check(pull_commands(buoy).map(next => Text(next.value)) == expected, "a buoy got a wrong value")
   }
 
-  check(exec.stop(second_run, :term, 30s) is :exited(0), "the server didn't stop cleanly")
+  stop(second_run)
 }

@@ -1,14 +1,8 @@
 // Has one buoy say hello to the built server on more connections than its port can hold, and close
 // none. Another buoy has to be served all the while.
-import exec
 import tasks
 import ../src/frame
-import ./driver { ask, check, pull_all, receive, save_tokens, say_hello, start_server }
-
-// Under this limit the port holds 32 connections.
-fn start_small_server() -> exec.Child {
-  start_server([exec.EnvVar { name: "STET_MEMORY", value: "16M" }])
-}
+import ./driver { ask, check, pull_all, receive, save_tokens, say_hello, start_under, stop }
 
 fn check_nemo_is_served(id: Int) {
   check(ask(["queue nemo rate 10"]) == ["ok {id}"], "nemo's command wasn't queued")
@@ -17,7 +11,7 @@ fn check_nemo_is_served(id: Int) {
 
 fn main() {
   save_tokens(["argo", "nemo"])
-  server = start_small_server()
+  server = start_under("16M")  // Under this limit the port holds 32 connections.
   check(ask(["queue argo depth 500"]) == ["ok 1"], "argo's command wasn't queued")
 
   answered = List.filled_by(400, _ => {
@@ -42,5 +36,5 @@ fn main() {
   check(heard.size >= 4, "argo's last hellos weren't served")
   check(heard.all(bytes => frame.decode(bytes) is :whole(:command(_), _)), "argo was refused")
   check(pull_all("argo") == [1], "argo lost its command")
-  check(exec.stop(server, :term, 30s) is :exited(0), "the server didn't stop cleanly")
+  stop(server)
 }

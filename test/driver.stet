@@ -26,7 +26,7 @@ pub fn save_tokens(buoys: [Text]) {
   io.save("operators.txt", "ann 0 {token_of("ann")}\n")
 }
 
-pub fn start_server(variables: List<exec.EnvVar> = []) -> exec.Child {
+fn start_with(variables: List<exec.EnvVar>) -> exec.Child {
   program = Env.get("PROGRAM") else panic("PROGRAM isn't set")
   arguments: List<Text> = [
     "--buoys=127.0.0.1:{port(0).number()}",
@@ -52,13 +52,17 @@ pub fn start_server(variables: List<exec.EnvVar> = []) -> exec.Child {
   server
 }
 
+pub fn start_server() -> exec.Child { start_with([]) }
+
 pub fn start_under(memory_limit: Literal) -> exec.Child {
-  start_server([exec.EnvVar { name: "STET_MEMORY", value: "{memory_limit}" }])
+  start_with([exec.EnvVar { name: "STET_MEMORY", value: "{memory_limit}" }])
 }
 
 pub fn stop(server: exec.Child) {
   check(exec.stop(server, :term, 30s) is :exited(0), "the server didn't stop cleanly")
 }
+
+pub fn kill(server: exec.Child) { _ = exec.stop(server, :kill, 10s) }
 
 pub unique type Operator { socket: net.Conn, lines: streams.LineReader }
 

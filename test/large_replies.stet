@@ -1,11 +1,8 @@
 // Asks the built server for its largest replies, under several memory limits and at each step from
 // empty to full and back. A reply has to name every command, though a listing may be refused.
-import exec
 import io
 import tasks
-import ./driver {
-  ask_for_ids, begin, check, fill, introduce, save_tokens, start_server, start_under, stop,
-}
+import ./driver { ask_for_ids, begin, check, fill, introduce, save_tokens, start_under, stop }
 
 fn check_listing(buoy: Str, queued: [Int]) {
   if ask_for_ids("list {buoy}") is some(listed) { check(listed == queued, "a listing is wrong") }
@@ -14,7 +11,7 @@ fn check_listing(buoy: Str, queued: [Int]) {
 fn fill_and_empty(memory_limit: Literal, buoy_count: Size) {
   buoys = List.filled_by(buoy_count, n => "buoy{n}-{memory_limit}")
   save_tokens(buoys)
-  server = start_server([exec.EnvVar { name: "STET_MEMORY", value: "{memory_limit}" }])
+  server = start_under(memory_limit)
   introduce(buoys)
   queued = buoys.map(buoy => {
     ids = fill(buoy)
@@ -28,7 +25,7 @@ fn fill_and_empty(memory_limit: Literal, buoy_count: Size) {
     check(ask_for_ids("resume {buoy} 1000") == queued[n], "a resume's report is wrong")
   }
 
-  check(exec.stop(server, :term, 30s) is :exited(0), "the server didn't stop cleanly")
+  stop(server)
 }
 
 // Under this limit the replies' share holds one resume, so a second only runs if that's given back.

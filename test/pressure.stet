@@ -1,13 +1,12 @@
 // Puts the built server's memory under drawn mixes of load. Whatever the mix, each call has to get
 // its whole answer or try_later, a buoy has to be served, and an operator has to be able to
 // withdraw.
-import exec
 import io
 import random { Rng }
 import tasks
 import ./driver {
   Operator, ask, begin, begin_a_frame, begin_a_line, call, check, fill, introduce, is_command,
-  is_put_off, pull_all, receive, save_tokens, say_hello, start_under, stop, try_to_sign_in,
+  is_put_off, kill, pull_all, receive, save_tokens, say_hello, start_under, stop, try_to_sign_in,
 }
 
 const step_count = 24
@@ -122,7 +121,7 @@ fn try_a_mix(seed: Int, memory_limit: Literal, full_queue_count: Size) {
 
   for edit operator in load.unread { read_to_the_end(edit operator) }
 
-  _ = exec.stop(first_run, :kill, 10s)
+  kill(first_run)
   second_run = start_under(memory_limit)
   check_that_x_is_served(1000)
   stop(second_run)

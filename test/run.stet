@@ -1,8 +1,7 @@
 // Tries the built server on real sockets and a real disk: the largest queue, a kill, and a fleet
 // that surfaces all at once.
-import exec
 import tasks
-import ./driver { ask, check, pull_all, save_tokens, start_server }
+import ./driver { ask, check, kill, pull_all, save_tokens, start_server, stop }
 
 const fleet_size = 300
 
@@ -18,15 +17,15 @@ fn main() {
 
   largest = ask(List.filled_by(1001, n => "queue full {n.zero_pad(64)} {"v".repeat(4096)}"))
   check(largest[999..] == ["ok 1000", "error too_many_settings"], "the queue's limit is wrong")
-  _ = exec.stop(first_run, :kill, 10s)
+  kill(first_run)
 
   second_run = start_server()
   check(ask(["list full"], 1001)[1000].starts_with("1000 waiting "), "the listing is wrong")
   _ = tasks.map(fleet, buoy => check(pull_all(buoy) == [2, 3], "a buoy got the wrong commands"))
-  check(exec.stop(second_run, :term, 30s) is :exited(0), "the server didn't stop cleanly")
+  stop(second_run)
 
   third_run = start_server()
   _ = tasks.map(fleet, buoy => check(pull_all(buoy).is_empty(), "a command was sent again"))
   check(pull_all("full") == List.filled_by(1000, n => n + 1), "the full queue lost commands")
-  check(exec.stop(third_run, :term, 30s) is :exited(0), "the server didn't stop cleanly")
+  stop(third_run)
 }

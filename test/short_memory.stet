@@ -1,19 +1,14 @@
 // Fills the built server's memory with the largest queues, and checks that buoys are still served:
 // beside operators who list those queues, and after a kill.
-import exec
 import tasks
-import ./driver { ask, check, fill, introduce, pull_all, save_tokens, start_server }
-
-fn start_short_of_memory() -> exec.Child {
-  start_server([exec.EnvVar { name: "STET_MEMORY", value: "64M" }])
-}
+import ./driver { ask, check, fill, introduce, kill, pull_all, save_tokens, start_under, stop }
 
 fn main() {
   large = List.filled_by(16, n => "large{n}")
   small = List.filled_by(50, n => "small{n}")
   save_tokens(large + small)
 
-  first_run = start_short_of_memory()
+  first_run = start_under("64M")
   introduce(large)
   check(ask(small.map(buoy => "queue {buoy} depth 500")).all(reply => reply == "ok 1"), "no room")
   queued = large.map(buoy => fill(buoy))
@@ -29,10 +24,10 @@ fn main() {
   }
 
   check(ask(["list small0"]) == ["ok 0 pending, last acknowledged 1"], "a small listing failed")
-  _ = exec.stop(first_run, :kill, 10s)
+  kill(first_run)
 
-  second_run = start_short_of_memory()
+  second_run = start_under("64M")
   check(tasks.map(large, buoy => pull_all(buoy)) == queued, "the buoys got the wrong commands")
   check(ask(["queue small0 depth 900"]) == ["ok 2"], "emptying the queues made no room")
-  check(exec.stop(second_run, :term, 30s) is :exited(0), "the server didn't stop cleanly")
+  stop(second_run)
 }
