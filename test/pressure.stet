@@ -5,9 +5,10 @@ import io
 import random { Rng }
 import tasks
 import ./driver {
-  Operator, ask, begin, begin_a_frame, begin_a_line, call, check, fill, introduce, is_command,
-  is_put_off, kill, pull_all, receive, save_tokens, say_hello, start_under, stop, try_to_sign_in,
+  Operator, begin, begin_a_frame, begin_a_line, check, fill, introduce, is_put_off, kill, pull_all,
+  receive, save_tokens, say_hello, start_under, stop, try_to_sign_in,
 }
+import ./scenes { check_still_serving, queue_one_each }
 
 const step_count = 24
 const max_unread = 12
@@ -99,31 +100,25 @@ fn Load.take_step(edit self) {
   }
 }
 
-fn check_that_x_is_served(withdrawn: Int) {
-  check(is_command(call("x"), 1), "x wasn't served")
-  check(ask(["withdraw x {withdrawn}"]) == ["ok unsent"], "a withdrawal failed")
-}
-
 fn try_a_mix(seed: Int, memory_limit: Literal, full_queue_count: Size) {
   Log.line("trying mix {seed} under {memory_limit}")
   first_run = start_under(memory_limit)
   introduce(loaded_buoys())
   check(fill("x", 1).size == 1000, "there was no room")
-  replies = ask(crowd_buoys().map(buoy => "queue {buoy} depth 500"))
-  check(replies.all(reply => reply == "ok 1"), "there was no room")
+  queue_one_each(crowd_buoys(), "500")
 
   var load = Load { rng: random.new(seed) }
   load.fill(full_queue_count, 4096)
   for n in 0..step_count {
     load.take_step()
-    check_that_x_is_served(n + 2)
+    check_still_serving("x", withdrawn: u32(n + 2))
   }
 
   for edit operator in load.unread { read_to_the_end(edit operator) }
 
   kill(first_run)
   second_run = start_under(memory_limit)
-  check_that_x_is_served(1000)
+  check_still_serving("x", withdrawn: 1000)
   stop(second_run)
   io.remove_tree("data")
 }

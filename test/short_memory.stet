@@ -2,6 +2,7 @@
 // beside operators who list those queues, and after a kill.
 import tasks
 import ./driver { ask, check, fill, introduce, kill, pull_all, save_tokens, start_under, stop }
+import ./scenes { queue_one_each }
 
 fn main() {
   large = List.filled_by(16, n => "large{n}")
@@ -10,7 +11,7 @@ fn main() {
 
   first_run = start_under("64M")
   introduce(large)
-  check(ask(small.map(buoy => "queue {buoy} depth 500")).all(reply => reply == "ok 1"), "no room")
+  queue_one_each(small, "500")
   queued = large.map(buoy => fill(buoy))
   check(queued[0].size == 1000 and queued[15].size < 1000, "memory didn't run short")
 
