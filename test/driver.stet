@@ -1,6 +1,7 @@
 // Helpers for the scripts, which start the built server and call it as operators and buoys do.
 //
-// A script runs in an empty folder, with the program's path in PROGRAM. PORT and the next are free.
+// A script runs in an empty folder, with the program's path in PROGRAM. PORT and the next three
+// are free.
 import exec
 import io
 import net
@@ -19,18 +20,19 @@ fn port(offset: Int) -> net.Port {
   net.Port.of(first.number() + offset) else panic("PORT is too high")
 }
 
-fn token_of(name: Str) -> Text { "{name}-token-0123456789" }
+pub fn token_of(name: Str) -> Text { "{name}-token-0123456789" }
 
 pub fn save_tokens(buoys: [Text]) {
   io.save("buoys.txt", buoys.map(name => "{name} 0 {token_of(name)}\n").join(""))
   io.save("operators.txt", "ann 0 {token_of("ann")}\n")
 }
 
-fn start_with(variables: List<exec.EnvVar>) -> exec.Child {
+// The server listens on `port(first_port)` and the next.
+fn launch(first_port: Int, variables: List<exec.EnvVar>) -> exec.Child {
   program = Env.get("PROGRAM") else panic("PROGRAM isn't set")
   arguments: List<Text> = [
-    "--buoys=127.0.0.1:{port(0).number()}",
-    "--operators=127.0.0.1:{port(1).number()}",
+    "--buoys=127.0.0.1:{port(first_port).number()}",
+    "--operators=127.0.0.1:{port(first_port + 1).number()}",
     "--buoy-tokens=buoys.txt",
     "--operator-tokens=operators.txt",
     "--data=data",
@@ -43,6 +45,11 @@ fn start_with(variables: List<exec.EnvVar>) -> exec.Child {
     settings: variables,
   }) else panic("the server didn't start")
 
+  server
+}
+
+fn start_with(variables: List<exec.EnvVar>) -> exec.Child {
+  server = launch(0, variables)
   output = Exec.stream(server, :output) else panic("the output is a pipe")
   var lines = streams.LineReader.new(1024)
   for _ in 0..2 {
@@ -57,6 +64,9 @@ pub fn start_server() -> exec.Child { start_with([]) }
 pub fn start_under(memory_limit: Literal) -> exec.Child {
   start_with([exec.EnvVar { name: "STET_MEMORY", value: "{memory_limit}" }])
 }
+
+// Starts another server on the same data folder and other ports, and returns how it ended.
+pub fn run_a_second_server() -> exec.StopResult { exec.wait_for_end(launch(2, [])) }
 
 pub fn stop(server: exec.Child) {
   check(exec.stop(server, :term, 30s) is :exited(0), "the server didn't stop cleanly")
@@ -82,14 +92,17 @@ pub fn try_to_sign_in() -> Operator? {
 
 pub fn sign_in() -> Operator { try_to_sign_in() else panic("the operator wasn't let in") }
 
-// Connects to the operators' port, and sends 8,000 bytes of a line.
-pub fn begin_a_line() -> net.Conn {
+// Sends text on a new connection to the operators' port.
+pub fn type_in(text: Str) -> net.Conn {
   socket = net.connect("127.0.0.1", port(1))
-  socket.add("x".repeat(8000))
+  socket.add(text)
   socket
 }
 
-pub fn Operator.send(self, request: Str) { @socket.add("{request}\n") }
+// Connects to the operators' port, and sends 8,000 bytes of a line.
+pub fn begin_a_line() -> net.Conn { type_in("x".repeat(8000)) }
+
+pub fn Operator.send(self, request: [u8]) { @socket.add(concat([request, "\n"])) }
 
 pub fn Operator.close_sending_side(self) { Net.shutdown(@socket) }
 
@@ -97,6 +110,8 @@ pub fn Operator.next_line(edit self) -> Text {
   check(@socket.next_line(edit @lines), "a reply is missing")
   @lines.line().utf8_lossy()
 }
+
+pub fn Operator.is_disconnected(edit self) -> Bool { not @socket.next_line(edit @lines) }
 
 // Returns the first line of the reply.
 pub fn Operator.ask(edit self, request: Str) -> Text {
@@ -123,7 +138,7 @@ pub fn Operator.read_ids(edit self) -> List<Int>? {
 }
 
 // Signs in and sends a request, and leaves the reply unread.
-pub fn begin(request: Str) -> Operator {
+pub fn begin(request: [u8]) -> Operator {
   operator = sign_in()
   operator.send(request)
   operator
@@ -138,6 +153,11 @@ pub fn ask(requests: [Text], line_count: Int = 1) -> List<Text> {
   }
 
   replies
+}
+
+pub fn ask_for_lines(request: Str) -> List<Text>? {
+  var operator = begin(request)
+  operator.read_reply()
 }
 
 pub fn ask_for_ids(request: Str) -> List<Int>? {
@@ -176,18 +196,21 @@ pub fn receive(socket: net.Conn) -> Frame {
   }
 }
 
+// Sends bytes on a new connection to the buoys' port.
+pub fn transmit(bytes: [u8]) -> net.Conn {
+  socket = net.connect("127.0.0.1", port(0))
+  socket.add(bytes)
+  socket
+}
+
 // Connects to the buoys' port, and sends 8,000 bytes of a longer frame.
 pub fn begin_a_frame() -> net.Conn {
-  socket = net.connect("127.0.0.1", port(0))
-  socket.add(envelope.seal(Envelope { kind: 'H', body: List.filled(8100, u8(0)) })[..8000])
-  socket
+  transmit(envelope.seal(Envelope { kind: 'H', body: List.filled(8100, u8(0)) })[..8000])
 }
 
 // Announces an id on a new connection.
 pub fn say_hello(buoy: Str, applied: CommandId = 0) -> net.Conn {
-  socket = net.connect("127.0.0.1", port(0))
-  socket.add(frame.encode(:hello(applied, token_of(buoy))))
-  socket
+  transmit(frame.encode(:hello(applied, token_of(buoy))))
 }
 
 // Says hello, and hangs up once it has an answer.
@@ -202,9 +225,9 @@ pub fn is_put_off(heard: Frame) -> Bool { heard is :refused(:try_later) }
 
 pub fn is_command(heard: Frame, id: CommandId) -> Bool { heard is :command(next) and next.id == id }
 
-// Announces id 0, acknowledges everything, and returns the commands that came.
-pub fn pull_commands(buoy: Str) -> List<Command> {
-  socket = say_hello(buoy)
+// Announces an id, acknowledges everything, and returns the commands that came.
+pub fn pull_commands(buoy: Str, applied: CommandId = 0) -> List<Command> {
+  socket = say_hello(buoy, applied)
   var commands = List<Command>()
   loop {
     heard = receive(socket)

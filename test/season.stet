@@ -1,7 +1,13 @@
-// Goes on from src/season.tests on the built server, with a large fleet under 16 MB and then 64 MB.
+// Goes on from src/season.tests on the built server, with a large fleet under 16 MB, large listings
+// under 64 MB, and then odd input with no limit.
 import tasks
+import ../src/command { Command }
+import ../src/envelope { Envelope }
+import ../src/frame { Reason }
+import ../src/utc
 import ./driver {
-  ask, ask_for_ids, call, check, fill, is_command, save_tokens, start_server, start_under, stop,
+  ask, ask_for_ids, ask_for_lines, begin, call, check, fill, is_command, pull_commands, receive,
+  run_a_second_server, save_tokens, start_server, start_under, stop, token_of, transmit, type_in,
 }
 import ./scenes {
   beside_unread_listings, call_for_the_first_time, check_still_serving, fill_the_smallest_memory,
@@ -68,6 +74,113 @@ fn serve_large_listings(dozen: [Text]) {
   stop(server)
 }
 
+// Returns the history's lines, with T in place of each time.
+fn untimed_history(buoy: Str) -> List<Text> {
+  lines = ask_for_lines("history {buoy}") else panic("a history was put off")
+  lines.map(line => {
+    line.split(' ').map(word => if utc.parse(word) is none { Text(word) } else { "T" }).join(" ")
+  })
+}
+
+fn look_back() {
+  listing = ask(["list f0"], 2)
+  check(listing == ["ok 1 pending, last acknowledged 0", "1 sent depth 500"], "f0's queue is wrong")
+
+  lines = List.filled_by(3, n => "{n + 2} T withdrawn unsent s{n + 2} {"v".repeat(200)}...")
+  past = untimed_history("b0")
+  check(past[0] == "ok 3 ended, last heard T" and past[1..] == lines, "b0's history is wrong")
+}
+
+fn end_lines_with_cr_lf() {
+  socket = type_in("login {token_of("ann")}\r\nqueue argo depth 500\r\nlist argo\r\n")
+  Net.shutdown(socket)
+  var replies = List<u8>()
+  while socket.next() is some(more) { replies.extend(more) }
+
+  listing = "ok 1 pending, last acknowledged 2001012\n2001013 waiting depth 500\n"
+  check(replies == "ok\nok 2001013\n{listing}", "lines that end in CR LF got the wrong replies")
+}
+
+fn amend_with_spaces() {
+  reload = "queue argo mission reload"
+  replies = ask([reload, reload, "amend argo 02001013  900 "])
+  check(replies == ["ok 2001014", "ok 2001015", "ok"], "a request got the wrong reply")
+  check(
+    pull_commands("argo", 2_001_012) == [
+      Command { id: 2_001_013, setting: "depth", value: " 900 " },
+      Command { id: 2_001_015, setting: "mission", value: "reload" },
+    ],
+    "argo got the wrong commands",
+  )
+
+  lines = untimed_history("argo")[1..]
+  check(lines.size == 1000 and lines[0].starts_with("2000016 "), "argo's history begins wrongly")
+  check(
+    lines[997..] == [
+      "2001014 T replaced unsent mission reload",
+      "2001013 T done acknowledged depth  900 ",
+      "2001015 T done acknowledged mission reload",
+    ],
+    "argo's history ends wrongly",
+  )
+}
+
+fn send_bad_lines() {
+  bad_lines: List<List<u8>> = [
+    concat(["list argo "]),
+    concat(["LIST argo"]),
+    concat(["withdraw argo +1"]),
+    concat(["withdraw nobody x"]),
+    concat(["queue argo depth 5\t0"]),
+    concat(["queue argo depth ", [0xFF]]),
+    concat(["queue argo depth \u{202E}"]),
+  ]
+
+  for line in bad_lines {
+    var operator = begin(line)
+    check(operator.next_line() == "error bad_request", "a bad line got the wrong reply")
+    check(operator.is_disconnected(), "a bad line left its connection open")
+  }
+
+  check(ask(["list argo"]) == ["ok 0 pending, last acknowledged 2001015"], "a bad line was run")
+}
+
+fn check_is_refused(bytes: [u8], reason: Reason) {
+  link = transmit(bytes)
+  check(receive(link) == :refused(reason) and link.next() is none, "a bad hello wasn't refused")
+}
+
+fn hello_with_token_of_size(size: Size) -> List<u8> {
+  envelope.seal(Envelope { kind: 'H', body: concat([u32(0).be_bytes(), "x".repeat(size)]) })
+}
+
+fn send_bad_hellos() {
+  past = ask_for_lines("history argo")
+  check_is_refused(envelope.seal(Envelope { kind: 'H', body: [] }), :bad_frame)
+  check_is_refused(hello_with_token_of_size(0), :bad_token)
+  check_is_refused(hello_with_token_of_size(1024), :bad_token)
+  check_is_refused(hello_with_token_of_size(1025), :bad_frame)
+  check_is_refused([0x48, 0x20, 0x01], :bad_frame)
+  check(ask_for_lines("history argo") == past, "a bad hello changed the history")
+}
+
+fn start_a_second_server() {
+  check(run_a_second_server() is :exited(3), "a second server didn't exit with 3")
+  check(ask(["queue argo rate 10"]) == ["ok 2001016"], "the first server was disturbed")
+  check(is_command(call("argo", 2_001_015), 2_001_016), "argo wasn't served")
+}
+
+fn serve_odd_input() {
+  server = start_server()
+  look_back()
+  end_lines_with_cr_lf()
+  amend_with_spaces()
+  send_bad_lines()
+  send_bad_hellos()
+  start_a_second_server()
+  stop(server)
+}
+
 fn main() {
   dozen = List.filled_by(12, n => "b{n}")
   fleet = List.filled_by(9000, n => "f{n}")
@@ -79,4 +192,5 @@ fn main() {
   save_tokens(dozen + fleet + ["argo", "nemo"])
   serve_a_large_fleet(fleet)
   serve_large_listings(dozen)
+  serve_odd_input()
 }
