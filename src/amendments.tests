@@ -1,10 +1,11 @@
 // Scenes in which an operator amends commands on the real main.
 import runtime
 import tasks
-import server/scenarios {
-  close, kill, main_host, power_loss, send_sigterm, set_disk_fault, start, write_bytes,
+import server/scenarios { close, kill, main_host, send_sigterm, start }
+import ./harness {
+  acknowledge, ask, expect_replies, shut_down_while_saving, stop_in_each_way, surface,
+  untimed_history, with_server,
 }
-import ./harness { acknowledge, ask, surface, token_of, untimed_history, with_server }
 
 with scenarios
 
@@ -15,7 +16,7 @@ test "a buoy gets an amended value in its command's place, however the server wa
     expect ask("queue nemo mission.file survey-7b") == "ok 1"
     expect ask("amend argo 1 survey-7c") == "ok"
 
-    if each("power", "term") == "power" { power_loss() } else { send_sigterm() }
+    stop_in_each_way()
     start([])
     expect ask("history argo") == "ok 0 ended, last heard unknown"
     expect surface("argo", "argo", 0) == "1 mission.file survey-7c"
@@ -54,8 +55,7 @@ test "a command can be amended while the one before it is on the link" {
 
 test "any other id is cannot_amend, which changes nothing and leaves the connection open" {
   with_server(() => {
-    expect write_bytes("ann", "login {token_of("ann")}\n", 1s).bytes() == "ok\n"
-    for (request, reply) in [
+    expect_replies([
       ("queue argo depth 500", "ok 1"),
       ("queue argo depth 900", "ok 2"),
       ("amend argo 0 5", "error cannot_amend"),
@@ -63,9 +63,7 @@ test "any other id is cannot_amend, which changes nothing and leaves the connect
       ("amend argo 4294967295 5", "error cannot_amend"),
       ("amend nemo 2 5", "error cannot_amend"),
       ("list argo", "ok 1 pending, last acknowledged 0\n2 waiting depth 900"),
-    ] {
-      expect write_bytes("ann", "{request}\n", 1s).bytes().utf8_lossy() == "{reply}\n"
-    }
+    ])
   })
 }
 
@@ -126,15 +124,6 @@ test "whatever fails, an amendment that gets try_later has changed nothing, and 
 test "a shutdown answers outcome_unknown to an amendment that's being saved" {
   with_server(() => {
     expect ask("queue argo depth 9000") == "ok 1"
-    set_disk_fault(:slow(10s))
-    (reply, _) = tasks.all(
-      () => ask("amend argo 1 900"),
-      () => {
-        _ = tasks.sleep(1s)
-        send_sigterm()
-      },
-    )
-
-    expect reply.lines()[0] == "error outcome_unknown"
+    expect shut_down_while_saving("amend argo 1 900") == "error outcome_unknown"
   })
 }

@@ -1,11 +1,13 @@
 // Scenes in which buoys surface and talk to the real main.
 import runtime
 import server/scenarios {
-  checkpoint, close, count_writes_containing, kill, power_loss, send_sigterm, set_disk_fault, start,
-  wait, write_bytes, write_file,
+  checkpoint, close, count_writes_containing, power_loss, send_sigterm, set_disk_fault, start, wait,
+  write_bytes, write_file,
 }
 import ./command { Command }
-import ./harness { acknowledge, ask, hello, redial, surface, token_of, transmit, with_server }
+import ./harness {
+  acknowledge, ask, hello, redial, stop_in_each_way, surface, token_of, transmit, with_server,
+}
 
 with scenarios
 
@@ -33,12 +35,7 @@ test "an acknowledged command isn't sent again for a stale id, even after a rest
     expect acknowledge("link", 1) == "2 rate 10"
     expect surface("link", "argo", 0) == "2 rate 10"
 
-    match each("kill", "power", "term") {
-      "kill" => kill()
-      "power" => power_loss()
-      else => send_sigterm()
-    }
-
+    stop_in_each_way()
     start([])
     wait(24h, jumps: 2)
     expect surface("link", "argo", 0) == "2 rate 10"
@@ -199,7 +196,7 @@ test "a buoy that's taken out of its tokens file is shut out at the next start, 
     expect surface("link", "argo", 0) == "1 depth 500"
     expect acknowledge("link", 1) == "2 rate 10"
 
-    if each("kill", "term") == "kill" { kill() } else { send_sigterm() }
+    stop_in_each_way()
     start([])
     expect surface("link", "argo", 2) == "refused bad_token, closed"
     for request in ["queue argo rate 20", "list argo", "resume argo 57"] {

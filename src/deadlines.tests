@@ -2,14 +2,12 @@
 import fake_net
 import runtime
 import tasks
-import server/scenarios {
-  kill, move_clock, power_loss, send_sigterm, set_disk_fault, start, wait, write_bytes,
-}
+import server/scenarios { move_clock, power_loss, set_disk_fault, start, wait, write_bytes }
 import ./command { Command }
 import ./frame
 import ./harness {
-  acknowledge, ask, deadline_in, hello, redial, state_after, surface, token_of, untimed_history,
-  wait_until, with_server,
+  acknowledge, ask, buoys_port, deadline_in, expect_replies, hello, redial, state_after,
+  stop_in_each_way, surface, untimed_history, wait_until, with_server,
 }
 import ./utc
 
@@ -36,15 +34,12 @@ test "a deadline follows the status in a listing and in what a resume drops" {
 
 test "a deadline that has come is too_late, which changes nothing and leaves the connection open" {
   with_server(() => {
-    expect write_bytes("ann", "login {token_of("ann")}\n", 1s).bytes() == "ok\n"
-    for (request, reply) in [
+    expect_replies([
       ("queue argo depth 500", "ok 1"),
       ("queue_until argo 2020-01-01T00:00:00Z depth 900", "error too_late"),
       ("list argo", "ok 1 pending, last acknowledged 0\n1 waiting depth 500"),
       ("queue argo rate 10", "ok 2"),
-    ] {
-      expect write_bytes("ann", "{request}\n", 1s).bytes().utf8_lossy() == "{reply}\n"
-    }
+    ])
   })
 }
 
@@ -52,12 +47,7 @@ test "a command expires while the server is stopped" {
   with_server(() => {
     (deadline, written) = deadline_in(1m)
     expect ask("queue_until argo {written} depth 500") == "ok 1"
-    match each("kill", "power", "term") {
-      "kill" => kill()
-      "power" => power_loss()
-      else => send_sigterm()
-    }
-
+    stop_in_each_way()
     wait_until(deadline)
     start([])
     expect surface("link", "argo", 0) == "done, closed"
@@ -112,7 +102,7 @@ test "whenever a buoy surfaces on a slow disk, nothing is written to it after th
     if heard != frame.encode(:done) {
       expect heard == frame.encode(:command(Command { id: 1, setting: "depth", value: "500" }))
       write = Network.recorded_events().first_where(event => {
-        event.port == 7000 and event.side is :server and event.kind is :sent(_)
+        event.port == buoys_port and event.side is :server and event.kind is :sent(_)
       }) else panic("the write wasn't recorded")
 
       expect write.at < early.ms()

@@ -1,5 +1,8 @@
 // Helpers for the tests that run the real main on a simulated network, disk and clock.
-import server/scenarios { checkpoint, close, connect_to, wait, write_bytes }
+import tasks
+import server/scenarios {
+  checkpoint, close, connect_to, kill, power_loss, send_sigterm, set_disk_fault, wait, write_bytes,
+}
 import ./frame { Frame }
 import ./main
 import ./utc
@@ -12,13 +15,23 @@ const operator_tokens = """
   cy 0 cy-token-0123456789
   """
 
-pub const arguments: [Str] = [
-  "--buoys", "127.0.0.1:7000",
-  "--operators", "127.0.0.1:8090",
-  "--operator-tokens", "operators.txt",
-  "--buoy-tokens", "buoys.txt",
-  "--data", "data",
+pub const buoys_port = 7000
+pub const operators_port = 8090  // A scene's connections go to this port unless they name another.
+
+const arguments: List<Text> = [
+  "--buoys",
+  "127.0.0.1:{buoys_port}",
+  "--operators",
+  "127.0.0.1:{operators_port}",
+  "--operator-tokens",
+  "operators.txt",
+  "--buoy-tokens",
+  "buoys.txt",
+  "--data",
+  "data",
 ]
+
+type Stop = kill | power_cut | shutdown
 
 pub fn with_server(scenario: fn()) {
   scenarios.run(
@@ -27,6 +40,15 @@ pub fn with_server(scenario: fn()) {
     files: [("buoys.txt", buoy_tokens), ("operators.txt", operator_tokens)],
     scenario,
   )
+}
+
+// Has the test run three times, with a kill, a power cut and a shutdown at this point.
+pub fn stop_in_each_way() {
+  match each(Stop.all) {
+    :kill => kill()
+    :power_cut => power_loss()
+    :shutdown => send_sigterm()
+  }
 }
 
 pub fn token_of(name: Str) -> Text { "{name}-token-0123456789" }
@@ -50,9 +72,38 @@ pub fn ask(request: Str, operator: Str = "ann") -> Text {
   reply.utf8_lossy().trim_end()
 }
 
+// Signs in on Ann's connection, and leaves it open.
+pub fn sign_in() {
+  expect write_bytes("ann", "login {token_of("ann")}\n", 1s).bytes() == "ok\n"
+}
+
+// Sends each request on one connection, which has to stay open, and checks its whole reply.
+pub fn expect_replies(exchanges: [(Str, Str)]) {
+  sign_in()
+  for (request, reply) in exchanges {
+    expect write_bytes("ann", "{request}\n", 1s).bytes().utf8_lossy() == "{reply}\n"
+  }
+
+  close("ann")
+}
+
+// Sends SIGTERM while a slow disk is saving the request, and returns the first line of the reply.
+pub fn shut_down_while_saving(request: Str) -> Text {
+  set_disk_fault(:slow(10s))
+  (reply, _) = tasks.all(
+    () => ask(request),
+    () => {
+      _ = tasks.sleep(1s)
+      send_sigterm()
+    },
+  )
+
+  reply.lines()[0]
+}
+
 // Signs in on Ann's connection, which it leaves open, and queues s1 and on.
 pub fn fill(buoy: Str, count: Int = 1000, value_size: Size = 4096, first_id: Int = 1) {
-  expect write_bytes("ann", "login {token_of("ann")}\n", 1s).bytes() == "ok\n"
+  sign_in()
   for n in 0..count {
     reply = write_bytes("ann", "queue {buoy} s{n + 1} {"v".repeat(value_size)}\n", 1s)
     expect reply.bytes() == "ok {first_id + n}\n"
@@ -69,7 +120,7 @@ pub fn untimed_history(buoy: Str) -> List<Text> {
 pub fn hello(buoy: Str, applied: u32) -> List<u8> { frame.encode(:hello(applied, token_of(buoy))) }
 
 // Drops the named link if it's open, and makes a new one to the buoys' port.
-pub fn redial(link: Str) { connect_to(link, 7000) }
+pub fn redial(link: Str) { connect_to(link, buoys_port) }
 
 pub fn surface(link: Str, buoy: Str, applied: u32) -> Text {
   redial(link)

@@ -1,9 +1,10 @@
 // Scenes in which an operator asks the real main what became of each command.
 import tasks
-import server/scenarios { kill, power_loss, send_sigterm, set_disk_fault, start, wait, write_bytes }
+import server/scenarios { set_disk_fault, start, wait, write_bytes }
 import ./frame
 import ./harness {
-  acknowledge, ask, deadline_in, hello, redial, surface, untimed_history, wait_until, with_server,
+  acknowledge, ask, deadline_in, hello, redial, stop_in_each_way, surface, untimed_history,
+  wait_until, with_server,
 }
 import ./utc
 
@@ -36,13 +37,8 @@ test "each ending gets its line and its time, and they survive a restart" {
     expect ask("resume argo 5").starts_with("ok 2 dropped")
     wait_until(deadline + 1m)
 
-    match each("none", "kill", "power", "term") {
-      "kill" => kill()
-      "power" => power_loss()
-      "term" => send_sigterm()
-      else => _ = ask("history argo")
-    }
-
+    // If the history is looked at first, the expiry is saved before `start` stops the server.
+    if each(true, false) { _ = ask("history argo") } else { stop_in_each_way() }
     start([])
     expect ask("history argo").lines() == [
       "ok 6 ended, last heard {done_at}",

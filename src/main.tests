@@ -3,7 +3,7 @@ import tasks
 import server/scenarios {
   checkpoint, close, power_loss, send_sigterm, set_disk_fault, start, wait, write_bytes, write_file,
 }
-import ./harness { ask, token_of, with_server }
+import ./harness { ask, expect_replies, sign_in, token_of, with_server }
 
 with scenarios
 
@@ -170,18 +170,13 @@ test "a shutdown answers outcome_unknown to a change that's being saved, and try
 
 test "a resume that goes too far is refused, changes nothing and leaves the connection open" {
   with_server(() => {
-    expect write_bytes("ann", "login {token_of("ann")}\n", 1s).bytes() == "ok\n"
-    for (request, reply) in [
+    expect_replies([
       ("queue argo depth 500", "ok 1"),
       ("resume argo 4294967295", "error too_far"),
       ("resume argo 1000002", "error too_far"),
       ("resume nemo 1000001", "error too_far"),
       ("list argo", "ok 1 pending, last acknowledged 0\n1 waiting depth 500"),
-    ] {
-      expect write_bytes("ann", "{request}\n", 1s).bytes().utf8_lossy() == "{reply}\n"
-    }
-
-    close("ann")
+    ])
 
     // The refused requests are in the log, and are refused again as it's replayed.
     power_loss()
@@ -242,7 +237,7 @@ test "an operator who hasn't signed in is disconnected after a minute of silence
 
 test "an operator who has signed in is disconnected after ten minutes of silence" {
   with_server(() => {
-    expect write_bytes("ann", "login {token_of("ann")}\n", 1s).bytes() == "ok\n"
+    sign_in()
 
     // A request starts the time again, and one that's left unfinished isn't run.
     wait(9m)
@@ -258,7 +253,7 @@ test "an operator who has signed in is disconnected after ten minutes of silence
 
 test "a shutdown tells an operator to try later" {
   with_server(() => {
-    expect write_bytes("ann", "login {token_of("ann")}\n", 1s).bytes() == "ok\n"
+    sign_in()
     send_sigterm()
     reply = write_bytes("ann", "", 1s)
     expect reply.bytes() == "error try_later\n" and reply.is_closed()

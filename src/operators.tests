@@ -2,7 +2,7 @@
 import tasks
 import test_peers { Client, Step, with_peers }
 import server/scenarios { set_disk_fault }
-import ./harness { ask, hello, token_of, with_server }
+import ./harness { ask, buoys_port, hello, operators_port, token_of, with_server }
 
 with scenarios
 
@@ -15,13 +15,13 @@ fn call_while_turn_is_taken(calls: [Call]) -> List<Text> {
   var clients: List<Client> = [
     Client {
       name: "argo",
-      steps: [Step { action: :dial(7000) }, Step { action: :send(hello("argo", 0)) }],
+      steps: [Step { action: :dial(buoys_port) }, Step { action: :send(hello("argo", 0)) }],
     },
   ]
   for n, call in calls {
     var steps: List<Step> = [
       Step { action: :set_source(call.from) },
-      Step { action: :dial(8090) },
+      Step { action: :dial(operators_port) },
       test_peers.send(0, "login {token_of("ann")}\n"),
       test_peers.send(50 * (n + 1), "{call.line}\n"),
     ]
@@ -88,7 +88,7 @@ test "the rest of a batch runs after its operator has closed the sending side" {
   with_server(() => {
     batch = List.filled_by(5, n => "queue argo depth {n + 1}00\n").join("")
     steps: List<Step> = [
-      Step { action: :dial(8090) },
+      Step { action: :dial(operators_port) },
       test_peers.send(0, "login {token_of("ann")}\n{batch}"),
       Step { after_ms: 500, action: :shutdown },  // while the first line is being saved
     ]

@@ -2,7 +2,9 @@
 import tasks
 import test_peers { Client, Step, with_peers }
 import server/scenarios { checkpoint, close, send_sigterm, wait, write_bytes }
-import ./harness { acknowledge, ask, fill, server_time, surface, token_of, with_server }
+import ./harness {
+  acknowledge, ask, fill, operators_port, server_time, surface, token_of, with_server,
+}
 
 with scenarios
 
@@ -24,7 +26,7 @@ type Sequel = nothing | another_request | bad_line | long_line | end_of_input
 // whether the server ended the connection before the last of them had been read.
 fn read_with_pauses(request: Str, sequel: Sequel) -> (List<Text>, Bool) {
   var steps: List<Step> = [
-    Step { action: :dial(8090) },
+    Step { action: :dial(operators_port) },
     Step { action: :limit_reads(48 << 10, 595_000) },
     test_peers.send(0, "login {token_of("ann")}\n{request}\n"),
   ]

@@ -1,21 +1,19 @@
 // One server's life, in order: mistaken resumes, a modem in a loop, a restore from a backup, a
 // shutdown on a slow disk, and then commands that are withdrawn, expire, are amended or
 // are dropped.
-import tasks
 import server/scenarios {
   close, kill, main_host, send_sigterm, set_disk_fault, start, wait, write_bytes,
 }
 import ./frame
 import ./harness {
-  acknowledge, ask, deadline_in, fill, hello, redial, state_after, surface, token_of, transmit,
-  untimed_history, wait_until, with_server,
+  acknowledge, ask, deadline_in, expect_replies, fill, hello, redial, shut_down_while_saving,
+  sign_in, state_after, surface, transmit, untimed_history, wait_until, with_server,
 }
 
 with scenarios
 
 fn resume_within_the_limit() {
-  expect write_bytes("ann", "login {token_of("ann")}\n", 1s).bytes() == "ok\n"
-  for (request, reply) in [
+  expect_replies([
     ("queue argo depth 500", "ok 1"),
     ("resume argo 4294967295", "error too_far"),
     ("resume argo 1000002", "error too_far"),
@@ -24,11 +22,7 @@ fn resume_within_the_limit() {
     ("resume argo 1000001", "error not_ahead"),
     ("resume argo 2000001", "ok 0 dropped"),
     ("queue argo depth 900", "ok 2000002"),
-  ] {
-    expect write_bytes("ann", "{request}\n", 1s).bytes().utf8_lossy() == "{reply}\n"
-  }
-
-  close("ann")
+  ])
   send_sigterm()
   start([])
   expect ask("resume argo 3000003") == "error too_far"
@@ -87,16 +81,7 @@ fn restore_from_a_backup() {
 }
 
 fn shut_down_on_a_slow_disk() {
-  set_disk_fault(:slow(10s))
-  (reply, _) = tasks.all(
-    () => ask("queue nemo depth 50"),
-    () => {
-      _ = tasks.sleep(1s)
-      send_sigterm()
-    },
-  )
-
-  expect reply.lines()[0] == "error outcome_unknown"
+  expect shut_down_while_saving("queue nemo depth 50") == "error outcome_unknown"
   set_disk_fault(:ok)
   start([])
   expect ask("list nemo") == "ok 1 pending, last acknowledged 100000\n100002 waiting depth 50"
@@ -213,7 +198,7 @@ fn expire_a_full_queue() {
   last_heard = history_line("nemo", 0).cut(',').1 else panic("the first line has a comma")
   (deadline, written) = deadline_in(5m)
   kept = "x".repeat(199)
-  expect write_bytes("ann", "login {token_of("ann")}\n", 1s).bytes() == "ok\n"
+  sign_in()
   for n in 1..=1000 {
     reply = write_bytes("ann", "queue_until nemo {written} s{n} {kept}é\n", 1s)
     expect reply.bytes() == "ok {100_005 + n}\n"
@@ -258,17 +243,12 @@ fn deliver_amended_values() {
 }
 
 fn refuse_amendments() {
-  expect write_bytes("ann", "login {token_of("ann")}\n", 1s).bytes() == "ok\n"
-  for (request, reply) in [
+  expect_replies([
     ("amend argo 2000011 5", "error cannot_amend"),
     ("amend argo 0 5", "error cannot_amend"),
     ("amend argo 101006 5", "error cannot_amend"),
     ("amend nobody 1 5", "error unknown_buoy"),
-  ] {
-    expect write_bytes("ann", "{request}\n", 1s).bytes().utf8_lossy() == "{reply}\n"
-  }
-
-  close("ann")
+  ])
   expect ask("amend nemo x 5") == "error bad_request"
   expect ask("amend nemo 101006 {"x".repeat(4097)}") == "error bad_request"
   expect ask("list nemo") == "ok 1 pending, last acknowledged 100005\n101006 waiting depth 5"
@@ -297,7 +277,7 @@ fn amend_until_the_deadline() {
 }
 
 fn amend_in_a_full_queue() {
-  expect write_bytes("ann", "login {token_of("ann")}\n", 1s).bytes() == "ok\n"
+  sign_in()
   for n in 1..=1000 {
     expect write_bytes("ann", "queue nemo s{n} 1\n", 1s).bytes() == "ok {101_006 + n}\n"
   }

@@ -5,7 +5,9 @@ import test_peers { Client, PeerEvent, Step, with_peers }
 import server/scenarios { set_disk_fault, write_bytes }
 import ./command { Command, CommandId }
 import ./frame
-import ./harness { acknowledge, ask, hello, surface, take_frames, untimed_history, with_server }
+import ./harness {
+  acknowledge, ask, buoys_port, hello, surface, take_frames, untimed_history, with_server,
+}
 
 with scenarios
 
@@ -73,7 +75,7 @@ fn Buoy.obey(edit self, next: Command) -> List<Step> {
 fn Buoy.redial(edit self, after_ms: Int) -> List<Step> {
   if @dials_left == 0 { return [Step { action: :close }] }
   @dials_left -= 1
-  [Step { action: :close }, Step { after_ms, action: :dial(7000) }]
+  [Step { action: :close }, Step { after_ms, action: :dial(buoys_port) }]
 }
 
 // Goes through what the server has written to all its sockets, in order. A depth command is
@@ -88,7 +90,7 @@ fn no_withdrawn_command_was_sent() -> Bool {
 
     edit written = unread.get_or_insert(event.connection, [])
     written.extend(bytes)
-    if event.port == 7000 {
+    if event.port == buoys_port {
       for sent in take_frames(edit written) {
         :command(next) = sent else continue
         if dropped.has(next.id) { return false }
@@ -136,7 +138,7 @@ fn queue_first_commands() {
 }
 
 fn Buoy.surface_beside(edit self, request: Str, ask_after: Duration) -> Text {
-  steps: List<Step> = [Step { after_ms: 100, action: :dial(7000) }]
+  steps: List<Step> = [Step { after_ms: 100, action: :dial(buoys_port) }]
   play_beside(request, ask_after, steps, (event, input) => @react(event, edit input))
 }
 
@@ -148,7 +150,7 @@ fn Buoy.surface_beside_replacement(edit self, replace_after: Duration) -> Text {
 fn Buoy.check_nothing_was_lost(edit self, operator_reply: Str) {
   @moves = []
   @is_done = false
-  client = Client { name: "argo", steps: [Step { action: :dial(7000) }] }
+  client = Client { name: "argo", steps: [Step { action: :dial(buoys_port) }] }
   _ = with_peers(
     1m,
     [],
@@ -293,7 +295,7 @@ fn queue_more_than_a_socket_holds() {
 // A buoy that acknowledges the first 15 commands, and reads nothing until the time has passed.
 fn deaf_for(ms: Int) -> List<Step> {
   var steps: List<Step> = [
-    Step { action: :dial(7000) },
+    Step { action: :dial(buoys_port) },
     Step { action: :limit_reads(0, 100) },
     Step { action: :send(hello("argo", 0)) },
   ]

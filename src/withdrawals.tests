@@ -1,8 +1,11 @@
 // Scenes in which an operator withdraws commands from the real main.
 import runtime
 import tasks
-import server/scenarios { power_loss, send_sigterm, set_disk_fault, start, write_bytes }
-import ./harness { acknowledge, ask, state_after, surface, token_of, with_server }
+import server/scenarios { start }
+import ./harness {
+  acknowledge, ask, expect_replies, shut_down_while_saving, state_after, stop_in_each_way, surface,
+  with_server,
+}
 
 with scenarios
 
@@ -12,7 +15,7 @@ test "a withdrawn command is never sent, and neither its id nor what it replaced
     expect ask("queue argo mission reload") == "ok 2"
     expect ask("withdraw argo 2") == "ok unsent"
 
-    if each("power", "term") == "power" { power_loss() } else { send_sigterm() }
+    stop_in_each_way()
     start([])
     expect surface("link", "argo", 0) == "done, closed"
     expect ask("queue argo rate 10") == "ok 3"
@@ -33,8 +36,7 @@ test "withdrawing a sent command leaves its link open, and the buoy may still ac
 
 test "any other id is not_pending, which changes nothing and leaves the connection open" {
   with_server(() => {
-    expect write_bytes("ann", "login {token_of("ann")}\n", 1s).bytes() == "ok\n"
-    for (request, reply) in [
+    expect_replies([
       ("queue argo depth 500", "ok 1"),
       ("queue argo depth 900", "ok 2"),
       ("withdraw argo 0", "error not_pending"),
@@ -42,9 +44,7 @@ test "any other id is not_pending, which changes nothing and leaves the connecti
       ("withdraw argo 4294967295", "error not_pending"),
       ("withdraw nemo 2", "error not_pending"),
       ("list argo", "ok 1 pending, last acknowledged 0\n2 waiting depth 900"),
-    ] {
-      expect write_bytes("ann", "{request}\n", 1s).bytes().utf8_lossy() == "{reply}\n"
-    }
+    ])
   })
 }
 
@@ -85,15 +85,6 @@ test "whatever fails, a withdrawal that gets try_later has changed nothing, and 
 test "a shutdown answers outcome_unknown to a withdrawal that's being saved" {
   with_server(() => {
     expect ask("queue argo depth 500") == "ok 1"
-    set_disk_fault(:slow(10s))
-    (reply, _) = tasks.all(
-      () => ask("withdraw argo 1"),
-      () => {
-        _ = tasks.sleep(1s)
-        send_sigterm()
-      },
-    )
-
-    expect reply.lines()[0] == "error outcome_unknown"
+    expect shut_down_while_saving("withdraw argo 1") == "error outcome_unknown"
   })
 }
