@@ -33,7 +33,7 @@ type Step =
   | wrong_token
   | end(Name, Place, Ending)  // of one of the buoy's links, counting from the oldest
 
-// The ticket's rules for one buoy, which always has one command pending.
+// The links that one buoy should still have open, oldest first. It always has one command pending.
 type Model { name: Text, pending_id: u32 = 1, links: List<Text> = [] }
 
 fn Model.make_room(edit self) {

@@ -72,6 +72,13 @@ pub fn ask(request: Str, operator: Str = "ann") -> Text {
   reply.utf8_lossy().trim_end()
 }
 
+// Returns the operator's reply, and how many whole seconds it took.
+pub fn timed_ask(request: Str, operator: Str) -> (Text, Int) {
+  began = Clock.monotonic()
+  reply = ask(request, operator)
+  (reply, (Clock.monotonic() - began).seconds())
+}
+
 // Signs in on Ann's connection, and leaves it open.
 pub fn sign_in() {
   expect write_bytes("ann", "login {token_of("ann")}\n", 1s).bytes() == "ok\n"

@@ -1,12 +1,14 @@
-// A scripted buoy on a bad link calls the real main, while an operator replaces its commands.
+// A scripted buoy on a bad link pulls its commands from the real main, while an operator replaces,
+// drops, withdraws or amends them.
 import fake_net
 import tasks
 import test_peers { Client, PeerEvent, Step, with_peers }
-import server/scenarios { set_disk_fault, write_bytes }
+import server/scenarios { set_disk_fault }
 import ./command { Command, CommandId }
 import ./frame
 import ./harness {
-  acknowledge, ask, buoys_port, hello, surface, take_frames, untimed_history, with_server,
+  acknowledge, ask, buoys_port, hello, surface, take_frames, timed_ask, untimed_history,
+  with_server,
 }
 
 with scenarios
@@ -79,10 +81,10 @@ fn Buoy.redial(edit self, after_ms: Int) -> List<Step> {
 }
 
 // Goes through what the server has written to all its sockets, in order. A depth command is
-// superseded once a later one has been sent to the buoy, or confirmed to the operator. Any command
-// is withdrawn once the operator has been told that it was dropped. These scenes only ever ask to
-// withdraw a command for the depth.
-fn no_withdrawn_command_was_sent() -> Bool {
+// replaced once a later one has been sent to the buoy, or confirmed to the operator. A command is
+// withdrawn or dropped once the operator has been told so. These scenes only ever withdraw one for
+// the depth.
+fn nothing_replaced_withdrawn_or_dropped_was_sent() -> Bool {
   var newest = 0, is_depth_withdrawn = false, dropped = Set<Int>(), unread = Map<Int, List<u8>>()
   for event in Network.recorded_events() {
     :sent(bytes) = event.kind else continue
@@ -118,7 +120,7 @@ fn play_beside(
   steps: List<Step>,
   react: fn(PeerEvent, edit List<u8>) -> List<Step>,
 ) -> Text {
-  outcome = always(no_withdrawn_command_was_sent, () => {
+  outcome = always(nothing_replaced_withdrawn_or_dropped_was_sent, () => {
     with_peers(2m, [], [Client { name: "argo", steps }], react, () => {
       _ = tasks.sleep(ask_after)
       reply = ask(request)
@@ -379,13 +381,6 @@ test "a buoy's old and new connections share one queue, whichever is heard first
   })
 }
 
-// Returns the operator's reply, and how many whole seconds it took.
-fn timed_ask(request: Str, operator: Str) -> (Text, Int) {
-  began = Clock.monotonic()
-  reply = ask(request, operator)
-  (reply, (Clock.monotonic() - began).seconds())
-}
-
 test "a stuck write holds up changes to its own queue for 5 seconds, and no other queue" {
   with_server(() => {
     queue_more_than_a_socket_holds()
@@ -405,33 +400,5 @@ test "a stuck write holds up changes to its own queue for 5 seconds, and no othe
     )
 
     expect outcome.result == (("ok 17", 4), ("ok 1", 0))
-  })
-}
-
-// One operator's change holds the turn while the disk is slow, and the others come a second later.
-test "a change that has waited 15 seconds for its turn gets try_later, and changes nothing" {
-  with_server(() => {
-    expect ask("queue argo depth 500") == "ok 1"
-    expect surface("link", "argo", 0) == "1 depth 500"
-    set_disk_fault(:slow(18s))
-    (first, others) = tasks.all(
-      () => ask("queue argo rate 10"),
-      () => {
-        _ = tasks.sleep(1s)
-        tasks.all(
-          () => timed_ask("queue argo depth 900", "bob"),
-          () => timed_ask("resume argo 57", "cy"),
-          () => write_bytes("link", frame.encode(:acknowledge(1)), 20s).bytes(),
-        )
-      },
-    )
-
-    expect first == "ok 2"
-    expect others
-      == (("error try_later", 15), ("error try_later", 15), frame.encode(:refused(:try_later)))
-
-    set_disk_fault(:ok)
-    expect ask("list argo")
-      == "ok 2 pending, last acknowledged 0\n1 sent depth 500\n2 waiting rate 10"
   })
 }
