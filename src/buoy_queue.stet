@@ -2,22 +2,12 @@
 must only panic explicitly
 
 import bytes { Bytes }
+import ./changes { Refusal }
 import ./command { CommandId, Pending, Setting, Value, max_setting_size, max_value_size }
 
 pub const max_pending = 1000
 pub const max_bytes = max_pending * (max_setting_size + max_value_size)
 const max_jump = 1_000_000
-
-pub type Refusal =
-  | too_many_settings
-  | out_of_ids
-  | unknown_id  // The buoy reported an id that's higher than any that it was sent.
-  | not_ahead   // There's no need to resume, since the buoy may report that id already.
-  | too_far     // Resuming would skip more than `max_jump` ids.
-  | not_pending
-  | too_late      // The deadline has already come.
-  | cannot_amend  // The command isn't pending, or has been sent with another value.
-  | no_room       // Memory is short, so the change never reached its queue.
 
 pub type Queue {
   pub readonly pending: List<Pending> = [],

@@ -4,7 +4,7 @@ import error
 import net
 import server/listener
 import ./access { Access }
-import ./buoy_queue { Refusal }
+import ./changes { Refusal }
 import ./command { CommandId }
 import ./frame { Frame, Reason }
 import ./memory

@@ -2,8 +2,8 @@
 must only panic explicitly
 
 import ./buoy_queue { Queue }
+import ./changes { Action }
 import ./command { Pending }
-import ./fleet { Action }
 import ./history { Ending, Line }
 
 // Expiry is only noticed later, so these are put in the order of their deadlines.

@@ -4,7 +4,8 @@ must only panic explicitly
 
 import bytes { Bytes }
 import server/state_machine
-import ./buoy_queue { Queue, Refusal }
+import ./buoy_queue { Queue }
+import ./changes { Action, Change, Outcome, Refusal }
 import ./command { CommandId, Pending, Setting, Value, max_value_size }
 import ./endings
 import ./history { History, Line }
@@ -71,41 +72,6 @@ pub Fleet is state_machine.InRows {
     @queues[row.buoy] = queue
   }
 }
-
-// A change is written to the log, and applied again after a restart. Only one that was logged by a
-// build from before deadlines has no time.
-pub data Change {
-  buoy: Text,
-  action: Action,
-  at: Moment? = none,
-  room: Size = 0,  // The memory that was left for it. Only `check_room` looks, so it isn't logged.
-}
-
-pub Change is Bytes { skip room }
-
-pub type Action =
-  | add(setting: Setting, value: Value)
-  | pull(applied: CommandId)
-  | resume_after(applied: CommandId)
-  | withdraw(id: CommandId)
-  | add_until(setting: Setting, value: Value, deadline: Moment)
-  | report(applied: CommandId, heard: Moment)  // A pull that a buoy asked for at that time.
-  | expire                                     // Does only what every change begins with.
-  | amend(id: CommandId, value: Value)
-
-// The other actions only end commands, whose lines have had their room since they were queued.
-pub fn Change.adds_a_value(self) -> Bool {
-  @action is :add(_, _) | :add_until(_, _, _) | :amend(_, _)
-}
-
-// The dropped commands are handed over without a copy, which there may be no memory for.
-pub type Outcome =
-  | added(CommandId)
-  | pulled(Pending?)
-  | resumed(dropped: Frozen<List<Pending>>)
-  | withdrawn(was_sent: Bool)
-  | expired
-  | amended
 
 // Asks for a copy of a buoy's queue or history as it is at that time, unless it holds more than
 // that many bytes.

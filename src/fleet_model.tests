@@ -1,8 +1,8 @@
 // Compares a buoy's queue and history with a slow model, which is written from README.md and
 // NOTES.md and shares no logic with the code.
-import ./buoy_queue { Refusal }
+import ./changes { Action, Change, Refusal }
 import ./command { Pending, Value }
-import ./fleet { Action, Change, Query }
+import ./fleet { Query }
 import ./history { Ending, Line, Reach }
 
 // With so few settings, ids and seconds, random steps often meet.

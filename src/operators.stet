@@ -4,9 +4,9 @@ import net
 import tasks
 import server/listener
 import ./access { Access }
-import ./buoy_queue { Refusal }
+import ./changes { Action, Refusal }
 import ./command { CommandId, Pending, Setting, Value }
-import ./fleet { Action, Subject, View }
+import ./fleet { Subject, View }
 import ./history { Line }
 import ./memory { Held }
 import ./queues

@@ -2,9 +2,10 @@
 import error
 import server/slots
 import server/state_machine
-import ./buoy_queue { Refusal, max_bytes }
+import ./buoy_queue { max_bytes }
+import ./changes { Action, Change, Outcome, Refusal }
 import ./command { Command, CommandId, Pending, Setting, Value }
-import ./fleet { Action, Change, Finding, Fleet, Outcome, Query, Subject, View }
+import ./fleet { Finding, Fleet, Query, Subject, View }
 import ./history
 import ./memory { Held, Hold }
 import ./turns { Turn, in_turn }

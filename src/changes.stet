@@ -1,0 +1,52 @@
+// The changes that can be made to a buoy's queue, and their answers. fleet.stet applies them.
+must only panic explicitly
+
+import bytes { Bytes }
+import ./command { CommandId, Pending, Setting, Value }
+
+// A change is written to the log, and applied again after a restart. Only one that was logged by a
+// build from before deadlines has no time.
+pub data Change {
+  buoy: Text,
+  action: Action,
+  at: Moment? = none,
+  room: Size = 0,  // The memory that was left for it. Only `check_room` looks, so it isn't logged.
+}
+
+pub Change is Bytes { skip room }
+
+pub type Action =
+  | add(setting: Setting, value: Value)
+  | pull(applied: CommandId)
+  | resume_after(applied: CommandId)
+  | withdraw(id: CommandId)
+  | add_until(setting: Setting, value: Value, deadline: Moment)
+  | report(applied: CommandId, heard: Moment)  // A pull that a buoy asked for at that time.
+  | expire                                     // Does only what every change begins with.
+  | amend(id: CommandId, value: Value)
+
+// The other actions only end commands, whose lines have had their room since they were queued.
+pub fn Change.adds_a_value(self) -> Bool {
+  @action is :add(_, _) | :add_until(_, _, _) | :amend(_, _)
+}
+
+// The dropped commands are handed over without a copy, which there may be no memory for.
+pub type Outcome =
+  | added(CommandId)
+  | pulled(Pending?)
+  | resumed(dropped: Frozen<List<Pending>>)
+  | withdrawn(was_sent: Bool)
+  | expired
+  | amended
+
+// Why a change wasn't made. An operator is told the case's name.
+pub type Refusal =
+  | too_many_settings
+  | out_of_ids
+  | unknown_id  // The buoy reported an id that's higher than any that it was sent.
+  | not_ahead   // There's no need to resume, since the buoy may report that id already.
+  | too_far     // Resuming would skip too many ids.
+  | not_pending
+  | too_late      // The deadline has already come.
+  | cannot_amend  // The command isn't pending, or has been sent with another value.
+  | no_room       // Memory is short, so the change never reached its queue.
