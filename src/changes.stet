@@ -1,6 +1,8 @@
 // The changes that can be made to a buoy's queue, and their answers. fleet.stet applies them.
 must only panic explicitly
 
+part logged_actions
+
 import bytes { Bytes }
 import ./command { CommandId, Pending, Setting, Value }
 
@@ -16,19 +18,20 @@ pub data Change {
 pub Change is Bytes { skip room }
 
 pub type Action =
-  | add(setting: Setting, value: Value)
-  | pull(applied: CommandId)
+  | add(setting: Setting, value: Value, deadline: Moment?)
+  // Acknowledges an id, and hands out the next command. `heard` is when the buoy gave that id.
+  | pull(applied: CommandId, heard: Moment?)
   | resume_after(applied: CommandId)
   | withdraw(id: CommandId)
-  | add_until(setting: Setting, value: Value, deadline: Moment)
-  | report(applied: CommandId, heard: Moment)  // A pull that a buoy asked for at that time.
-  | expire                                     // Does only what every change begins with.
   | amend(id: CommandId, value: Value)
+  | expire  // Does only what every change begins with.
+
+// Hands out the next command with no word from the buoy. It acknowledges nothing, since no command
+// has the id 0.
+pub const try_the_next: Action = :pull(0, none)
 
 // The other actions only end commands, whose lines have had their room since they were queued.
-pub fn Change.adds_a_value(self) -> Bool {
-  @action is :add(_, _) | :add_until(_, _, _) | :amend(_, _)
-}
+pub fn Change.adds_a_value(self) -> Bool { @action is :add(_, _, _) | :amend(_, _) }
 
 // The dropped commands are handed over without a copy, which there may be no memory for.
 pub type Outcome =

@@ -10,10 +10,10 @@ fn expect_logged_as(change: Change, hex: Str) {
 // A log that a crash leaves behind may be read by another build, so these bytes mustn't change.
 test "each action is logged in the bytes that earlier builds wrote" {
   logged: List<(Action, Text)> = [
-    (:add("depth", "500"), "c24d2945646570746843353030"),
-    (:add_until("depth", "500", noon + 1h), "c3cb7d456465707468433530301c00547fe50a"),
-    (:report(7, noon - 1s), "c2502d071cc06ddc0e0a"),
-    (:pull(0), "c1539100"),
+    (:add("depth", "500", none), "c24d2945646570746843353030"),
+    (:add("depth", "500", noon + 1h), "c3cb7d456465707468433530301c00547fe50a"),
+    (:pull(7, noon - 1s), "c2502d071cc06ddc0e0a"),
+    (try_the_next, "c1539100"),
     (:resume_after(57), "c118561839"),
     (:withdraw(7), "c1399c07"),
     (:amend(7, "900"), "c2262e0743393030"),
@@ -27,5 +27,8 @@ test "each action is logged in the bytes that earlier builds wrote" {
 }
 
 test "a buoy's pull is still read if it was logged with no time" {
-  expect_logged_as(Change { buoy: "argo", action: :pull(7) }, "83de41ad429bea446172676fe0c1539107")
+  expect_logged_as(
+    Change { buoy: "argo", action: :pull(7, none) },
+    "83de41ad429bea446172676fe0c1539107",
+  )
 }

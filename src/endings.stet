@@ -49,10 +49,8 @@ pub fn caused_by(action: Action, now: Moment, queue: Queue) -> List<Line> {
 
 fn ending_of(waiting: Pending, action: Action) -> Ending? {
   match action {
-    :add(setting, _) | :add_until(setting, _, _) => {
-      if waiting.setting == setting { :replaced } else { none }
-    }
-    :pull(applied) | :report(applied, _) => if waiting.id == applied { :done } else { none }
+    :add(setting, _, _) => if waiting.setting == setting { :replaced } else { none }
+    :pull(applied, _) => if waiting.id == applied { :done } else { none }
     :resume_after(applied) => if waiting.id <= applied { :dropped } else { none }
     :withdraw(id) => if waiting.id == id { :withdrawn } else { none }
     :expire | :amend(_, _) => none

@@ -136,7 +136,7 @@ fn Fleet.copy_history(self, query: Query) -> History? {
 // Refuses a change that would take more memory than is left, before it's logged or applied.
 pub fn Fleet.check_room(self, change: Change) fails Refusal {
   // However full the memory is, a command can be pulled, acknowledged and withdrawn.
-  claim if change.action is :pull(_) | :report(_, _) | :withdraw(_) {
+  claim if change.action is :pull(_, _) | :withdraw(_) {
     if @queue_of(change.buoy).pending.size > 0 { succeeds }
   }
 
@@ -186,7 +186,7 @@ pub fn Fleet.apply(edit self, change: Change) -> Outcome fails Refusal {
 
   // An acknowledgement is never forgotten, and what it covers is no longer pending.
   claim @queue_of(change.buoy).last_acknowledged >= was.last_acknowledged
-  claim if succeeds and change.action is :pull(applied) | :report(applied, _) {
+  claim if succeeds and change.action is :pull(applied, _) {
     every waiting in @queue_of(change.buoy).pending { waiting.id > applied }
   }
 
@@ -227,12 +227,12 @@ pub fn Fleet.apply(edit self, change: Change) -> Outcome fails Refusal {
 
 fn act_and_record(edit queue: Queue, edit past: History, action: Action, now: Moment) -> Outcome
     fails Refusal {
-  if action is :add_until(_, _, deadline) and deadline <= now { fail Refusal.too_late }
+  if action is :add(_, _, some(deadline)) and deadline <= now { fail Refusal.too_late }
 
   ended = endings.caused_by(action, now, queue)
   outcome = act(edit queue, action)
   past.record(ended)
-  if action is :report(applied, heard) { past.hear(applied, heard) }
+  if action is :pull(applied, some(heard)) { past.hear(applied, heard) }
 
   past.make_room(queue.pending.size)
   queue.free_room_if_empty()
@@ -243,9 +243,8 @@ fn act(edit queue: Queue, action: Action) -> Outcome fails Refusal {
   claim if succeeds { has_taken_effect(action, result, old queue, queue) }
 
   match action {
-    :add(setting, value) => :added(queue.add(setting, value))
-    :add_until(setting, value, deadline) => :added(queue.add(setting, value, deadline))
-    :pull(applied) | :report(applied, _) => :pulled(queue.pull(applied))
+    :add(setting, value, deadline) => :added(queue.add(setting, value, deadline))
+    :pull(applied, _) => :pulled(queue.pull(applied))
     :resume_after(applied) => :resumed(Frozen.of(queue.resume_after(applied)))
     :withdraw(id) => :withdrawn(queue.withdraw(id))
     :expire => :expired
@@ -258,11 +257,10 @@ fn act(edit queue: Queue, action: Action) -> Outcome fails Refusal {
 
 spec fn refusal_for(change: Change, queue: Queue) -> Refusal? {
   match change.action {
-    :add_until(_, _, deadline) if change.at is some(now) and deadline <= now => :too_late
-    :add(_, _) | :add_until(_, _, _) if queue.last_queued == u32.max_value() => :out_of_ids
-    :add(setting, _) | :add_until(setting, _, _) if not has_room_for(setting, queue) =>
-      :too_many_settings
-    :pull(applied) | :report(applied, _) if applied > queue.last_sent => :unknown_id
+    :add(_, _, some(deadline)) if change.at is some(now) and deadline <= now => :too_late
+    :add(_, _, _) if queue.last_queued == u32.max_value() => :out_of_ids
+    :add(setting, _, _) if not has_room_for(setting, queue) => :too_many_settings
+    :pull(applied, _) if applied > queue.last_sent => :unknown_id
     :resume_after(applied) if applied <= queue.last_sent => :not_ahead
     :resume_after(applied) if applied > queue.last_queued + 1_000_000 => :too_far
     :withdraw(id) if not queue.pending.any(waiting => waiting.id == id) => :not_pending
@@ -283,12 +281,17 @@ spec fn can_amend(id: CommandId, value: Value, queue: Queue) -> Bool {
 // What an action that isn't refused answers, and all that it does to the queue.
 spec fn has_taken_effect(action: Action, outcome: Outcome, was: Queue, now: Queue) -> Bool {
   match action {
-    :add(setting, value) =>
-      outcome is :added(id) and has_added(Pending { id, setting, value }, was, now)
-    :add_until(setting, value, deadline) => {
-      outcome is :added(id) and has_added(Pending { id, setting, value, deadline }, was, now)
+    :add(setting, value, deadline) => {
+      outcome is :added(id)
+        and id == was.last_queued + 1
+        and now.pending
+          == was.pending.filter(each => each.setting != setting)
+            + [Pending { id, setting, value, deadline }]
+        and now.last_queued == id
+        and now.last_sent == was.last_sent
+        and now.last_acknowledged == was.last_acknowledged
     }
-    :pull(applied) | :report(applied, _) => {
+    :pull(applied, _) => {
       outcome is :pulled(next)
         and next == now.pending.first()
         and now.pending == was.pending.filter(each => each.id != applied)
@@ -319,17 +322,9 @@ spec fn has_taken_effect(action: Action, outcome: Outcome, was: Queue, now: Queu
   }
 }
 
-spec fn has_added(added: Pending, was: Queue, now: Queue) -> Bool {
-  added.id == was.last_queued + 1
-    and now.pending == was.pending.filter(each => each.setting != added.setting) + [added]
-    and now.last_queued == added.id
-    and now.last_sent == was.last_sent
-    and now.last_acknowledged == was.last_acknowledged
-}
-
 // Only a buoy's own word acknowledges a line, or counts as hearing from it.
 spec fn has_recorded(action: Action, lines: [Line], last_heard: Moment?, now: History) -> Bool {
-  if action is :report(applied, heard) {
+  if action is :pull(applied, some(heard)) {
     now.lines == lines.last_items(1000).map(line => history.after_hearing(line, applied))
       and now.last_heard == heard
   } else {

@@ -20,11 +20,11 @@ fn fleet_with(command_count: Int, value: Value) -> Fleet {
   for buoy in ["argo", "nemo"] {
     _ = fleet.apply(Change { buoy, action: :resume_after(57), at: second(0) })
     for n in 0..command_count {
-      _ = fleet.apply(Change { buoy, action: :add("s{n}", value) })
+      _ = fleet.apply(Change { buoy, action: :add("s{n}", value, none) })
     }
   }
 
-  _ = fleet.apply(Change { buoy: "argo", action: :pull(0) })
+  _ = fleet.apply(Change { buoy: "argo", action: :pull(0, none) })
   fleet
 }
 
@@ -36,10 +36,10 @@ test "a snapshot gives back the same queues, however long they are" {
 test "a snapshot gives back the same history, whether it's longer or shorter than the queue" {
   var fleet = fleet_with(each(0, 17), "500")
   for n in 0..each(0, 16, 17, 1001) {
-    _ = fleet.act_at(second(n), :add_until("depth", "{n}", second(9999)))
+    _ = fleet.act_at(second(n), :add("depth", "{n}", second(9999)))
   }
 
-  _ = fleet.act_at(second(2000), :report(0, second(1999)))
+  _ = fleet.act_at(second(2000), :pull(0, second(1999)))
   again = restored(fleet.rows())
   expect again.history_of("argo") == fleet.history_of("argo")
   expect again.queue_of("argo") == fleet.queue_of("argo")
@@ -72,7 +72,7 @@ test "a queue that was resumed to the last id, before that was refused, keeps it
   ) else panic("that's hex")
   var fleet = restored([row])
   expect fleet.queue_of("argo").last_acknowledged == 4_294_967_295
-  expect fleet.apply(Change { buoy: "argo", action: :add("depth", "500") }) fails :out_of_ids
+  expect fleet.apply(Change { buoy: "argo", action: :add("depth", "500", none) }) fails :out_of_ids
 }
 
 test "a queue is only copied if it fits" {
@@ -92,51 +92,51 @@ fn Fleet.act_at(edit self, now: Moment, action: Action) -> Outcome {
 }
 
 fn Fleet.pull_at(edit self, now: Moment) -> CommandId? {
-  :pulled(next) = @act_at(now, :pull(0)) else panic("a pull gives the next command")
+  :pulled(next) = @act_at(now, :pull(0, none)) else panic("a pull gives the next command")
   next?.id
 }
 
 test "a command is handed out until the very moment of its deadline" {
   var fleet = new()
-  _ = fleet.act_at(second(1), :add_until("depth", "500", second(9)))
+  _ = fleet.act_at(second(1), :add("depth", "500", second(9)))
   expect fleet.pull_at(second(9) - 1us) == 1
   expect fleet.pull_at(second(9)) is none
 }
 
 test "a replacement has only its own deadline, and its expiry brings nothing back" {
   var fleet = new()
-  _ = fleet.act_at(second(1), :add("depth", "500"))
-  _ = fleet.act_at(second(1), :add_until("depth", "900", second(5)))
-  _ = fleet.act_at(second(1), :add_until("rate", "10", second(5)))
-  _ = fleet.act_at(second(1), :add("rate", "20"))
+  _ = fleet.act_at(second(1), :add("depth", "500", none))
+  _ = fleet.act_at(second(1), :add("depth", "900", second(5)))
+  _ = fleet.act_at(second(1), :add("rate", "10", second(5)))
+  _ = fleet.act_at(second(1), :add("rate", "20", none))
   expect fleet.pull_at(second(5)) == 4
 }
 
 test "too_late goes before the other refusals, and replaces nothing" {
   var full = fleet_with(1000, "500"), spent = new()
   was = full.queue_of("argo")
-  expect full.act_at(second(9), :add_until(each("depth", "s0"), "", second(9))) fails :too_late
+  expect full.act_at(second(9), :add(each("depth", "s0"), "", second(9))) fails :too_late
   expect full.queue_of("argo") == was
 
   for step in 1..=4295 {
     _ = spent.act_at(second(1), :resume_after(u32(min(step * 1_000_000, 4_294_967_295))))
   }
 
-  expect spent.act_at(second(9), :add_until("depth", "", second(10))) fails :out_of_ids
-  expect spent.act_at(second(9), :add_until("depth", "", second(9))) fails :too_late
+  expect spent.act_at(second(9), :add("depth", "", second(10))) fails :out_of_ids
+  expect spent.act_at(second(9), :add("depth", "", second(9))) fails :too_late
 }
 
 test "an expired command doesn't count toward the thousand, and can't be withdrawn" {
   var fleet = fleet_with(999, "500")
-  expect fleet.act_at(second(1), :add_until("depth", "500", second(9))) == :added(1057)
-  expect fleet.act_at(second(8), :add("rate", "10")) fails :too_many_settings
-  expect fleet.act_at(second(9), :add("rate", "10")) == :added(1058)
+  expect fleet.act_at(second(1), :add("depth", "500", second(9))) == :added(1057)
+  expect fleet.act_at(second(8), :add("rate", "10", none)) fails :too_many_settings
+  expect fleet.act_at(second(9), :add("rate", "10", none)) == :added(1058)
   expect fleet.act_at(second(9), :withdraw(1057)) fails :not_pending
 }
 
 test "a copy leaves out the expired commands, which needn't fit" {
   var fleet = new()
-  _ = fleet.act_at(second(1), :add_until("depth", "500", second(9)))
+  _ = fleet.act_at(second(1), :add("depth", "500", second(9)))
   expect fleet.copy_queue(Query { buoy: "argo", subject: :queue, at: second(8), max_bytes: 0 })
     is none
   expect fleet.copy_queue(Query {
@@ -149,7 +149,12 @@ test "a copy leaves out the expired commands, which needn't fit" {
 
 test "changes that an earlier build logged leave no history" {
   var fleet = new()
-  actions: List<Action> = [:add("depth", "500"), :add("depth", "900"), :pull(0), :pull(2)]
+  actions: List<Action> = [
+    :add("depth", "500", none),
+    :add("depth", "900", none),
+    :pull(0, none),
+    :pull(2, none),
+  ]
   for action in actions { _ = fleet.apply(Change { buoy: "argo", action }) }
 
   expect fleet.queue_of("argo").last_acknowledged == 2
@@ -158,14 +163,14 @@ test "changes that an earlier build logged leave no history" {
 
 test "a history is only copied if it fits, with its unsaved expiries" {
   var fleet = new()
-  _ = fleet.act_at(second(1), :add_until("depth", "500", second(9)))
+  _ = fleet.act_at(second(1), :add("depth", "500", second(9)))
   query = Query { buoy: "argo", subject: :history, at: second(9), max_bytes: 8 }
   expect fleet.copy_history(query)?.lines.size == 1
   expect fleet.copy_history(Query { ..query, max_bytes: 7 }) is none
 }
 
 fn Fleet.has_room(self, buoy: Text, room: Size) -> Bool {
-  @check_room(Change { buoy, action: :report(0, second(0)), room }) catch _ { return false }
+  @check_room(Change { buoy, action: :pull(0, second(0)), room }) catch _ { return false }
   true
 }
 
@@ -173,7 +178,7 @@ test "a new buoy needs more room in a larger fleet, and a known one needs none" 
   var fleet = new()
   expect fleet.has_room("new", 1000) and not fleet.has_room("new", 0)
   for n in 0..1000 {
-    _ = fleet.apply(Change { buoy: "f{n}", action: :pull(0), at: second(0) })
+    _ = fleet.apply(Change { buoy: "f{n}", action: :pull(0, none), at: second(0) })
   }
 
   expect fleet.has_room("new", 1_000_000) and not fleet.has_room("new", 100_000)
@@ -182,7 +187,7 @@ test "a new buoy needs more room in a larger fleet, and a known one needs none" 
 
 test "a queue from before there were histories needs room for one, unless it has commands" {
   var fleet = new()
-  _ = fleet.apply(Change { buoy: "argo", action: :add("depth", "500") })
-  _ = fleet.apply(Change { buoy: "nemo", action: :pull(0) })
+  _ = fleet.apply(Change { buoy: "argo", action: :add("depth", "500", none) })
+  _ = fleet.apply(Change { buoy: "nemo", action: :pull(0, none) })
   expect fleet.has_room("argo", 0) and not fleet.has_room("nemo", 0)
 }

@@ -84,9 +84,8 @@ fn Model.amend(edit self, id: u32, value: Value) {
 
 fn Model.act(edit self, action: Action) {
   match action {
-    :add(setting, _) => @add(Topic.from_name(setting) else panic("it's a topic"), none)
-    :add_until(setting, _, due) => @add(Topic.from_name(setting) else panic("it's a topic"), due)
-    :report(id, _) => @hear(id)
+    :add(setting, _, due) => @add(Topic.from_name(setting) else panic("it's a topic"), due)
+    :pull(id, _) => @hear(id)
     :withdraw(id) => {
       if not @pending().any(each => each.id == id) { fail Refusal.not_pending }
       @end(:withdrawn, each => each.id == id)
@@ -122,10 +121,10 @@ test "a queue and its history agree with a model that keeps every command" (step
   for step in steps {
     value = "{model.highest_id + 1}"
     action: Action = match step {
-      :add(topic) => :add(topic.name, value)
-      :add_until(topic, ahead) => :add_until(topic.name, value, model.now + 1s * Int(ahead))
-      :hello(back) => :report(model.id_at(back), model.now)
-      :acknowledge_last => :report(model.highest_known, model.now)
+      :add(topic) => :add(topic.name, value, none)
+      :add_until(topic, ahead) => :add(topic.name, value, model.now + 1s * Int(ahead))
+      :hello(back) => :pull(model.id_at(back), model.now)
+      :acknowledge_last => :pull(model.highest_known, model.now)
       :withdraw(back) => :withdraw(model.id_at(back))
       :amend(back, new_value) => :amend(model.id_at(back), "{new_value}")
       :resume(back) => :resume_after(model.id_at(back))

@@ -134,8 +134,7 @@ fn wait_for_delivery(socket: net.ConnId) {
 
 spec fn asks_for(request: Request, buoy: Str, action: Action) -> Bool {
   request.buoy == buoy and match request.verb {
-    :queue(setting, value, none) => action == :add(setting, value)
-    :queue(setting, value, some(due)) => action == :add_until(setting, value, due)
+    :queue(setting, value, deadline) => action == :add(setting, value, deadline)
     :resume(applied) => action == :resume_after(applied)
     :withdraw(id) => action == :withdraw(id)
     :amend(id, value) => action == :amend(id, value)

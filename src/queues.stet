@@ -30,13 +30,9 @@ pub fn run(folder: Path, serve: concurrent fn() fails error.Error) {
 }
 
 pub fn add(buoy: Str, setting: Setting, value: Value, deadline: Moment?) -> CommandId {
-  action: Action = match deadline {
-    some(due) => :add_until(setting, value, due)
-    none => :add(setting, value)
-  }
-
   in_turn(buoy, turn => {
-    :added(id) = execute(turn, action) else panic("adding a command gives its id")
+    :added(id) =
+      execute(turn, :add(setting, value, deadline)) else panic("adding a command gives its id")
     id
   })
 }
@@ -45,17 +41,18 @@ pub fn add(buoy: Str, setting: Setting, value: Value, deadline: Moment?) -> Comm
 // write it to the socket before it returns. Returns that command's id, or none if there isn't one.
 pub fn deliver<E>(buoy: Str, applied: CommandId, send: fn(Command) fails E) -> CommandId? {
   claim before execute(turn, action) {
-    turn.buoy == buoy and (action is :report(id, _) and id == applied or action == :pull(0))
+    turn.buoy == buoy
+      and (action is :pull(id, some(_)) and id == applied or action == :pull(0, none))
   }
 
   claim if succeeds { last execute returned :pulled(next) and result == next?.id }
 
-  var pull: Action = :report(applied, Clock.now())
+  var pull: Action = :pull(applied, Clock.now())
   loop {
     match in_turn(buoy, turn => pull_and_send(turn, pull, send)) {
       :sent(id) => return id
       :nothing_pending => return none
-      :expired => pull = :pull(0)  // This takes it out of the queue, and acknowledges nothing.
+      :expired => pull = changes.try_the_next
     }
   }
 }
