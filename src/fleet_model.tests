@@ -2,8 +2,9 @@
 // NOTES.md and shares no logic with the code.
 import ./changes { Action, Change, Refusal }
 import ./command { Pending, Value }
-import ./fleet { Query }
+import ./fleet
 import ./history { Ending, Line, Reach }
+import ./lookups { Query }
 
 // With so few settings, ids and seconds, random steps often meet.
 type Topic = depth | rate | mission
@@ -131,7 +132,8 @@ test "a queue and its history agree with a model that keeps every command" (step
       :wait(seconds) => {
         model.wait(seconds)
         query = Query { buoy: "argo", subject: :history, at: model.now, max_bytes: 1 << 20 }
-        expect state.look_up(query).view is some(:history(shown)) and shown.lines == model.lines()
+        expect lookups.look_up(state, query).view is some(:history(shown))
+          and shown.lines == model.lines()
         continue
       }
     }

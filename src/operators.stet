@@ -6,8 +6,8 @@ import server/listener
 import ./access { Access }
 import ./changes { Action, Refusal }
 import ./command { CommandId, Pending, Setting, Value }
-import ./fleet { Subject, View }
 import ./history { Line }
+import ./lookups { Subject, View }
 import ./memory { Held }
 import ./queues
 import ./utc

@@ -5,8 +5,9 @@ import server/state_machine
 import ./buoy_queue { max_bytes }
 import ./changes { Action, Change, Outcome, Refusal }
 import ./command { Command, CommandId, Pending, Setting, Value }
-import ./fleet { Finding, Fleet, Query, Subject, View }
+import ./fleet { Fleet }
 import ./history
+import ./lookups { Finding, Query, Subject, View }
 import ./memory { Held, Hold }
 import ./turns { Turn, in_turn }
 
@@ -23,7 +24,7 @@ pub fn run(folder: Path, serve: concurrent fn() fails error.Error) {
     // Without this, the engine would refuse even a pull when memory is short.
     state_machine.Config<Change> { may_grow: Change.adds_a_value },
     execute: (state, change) => state.apply(change),
-    look_up: (state, query) => state.look_up(query),
+    look_up: (state, query) => lookups.look_up(state, query),
     serve: serve,
     precheck: (state, change) => state.check_room(change),
   )
