@@ -6,8 +6,10 @@ import ./changes { Refusal }
 import ./command { CommandId, Pending, Setting, Value, max_setting_size, max_value_size }
 
 pub const max_pending = 1000
-pub const max_bytes = max_pending * (max_setting_size + max_value_size)
 const max_jump = 1_000_000
+
+// The most that a queue's settings and values can add up to.
+pub const full_queue_bytes = max_pending * (max_setting_size + max_value_size)
 
 pub type Queue {
   pub readonly pending: List<Pending> = [],
@@ -224,7 +226,7 @@ pub fn Queue.was_sent(self, id: CommandId) -> Bool { id == @last_sent }
 
 // The size of the settings and values of the commands that haven't expired.
 pub fn Queue.byte_count(self, now: Moment) -> Int {
-  claim result <= max_bytes
+  claim result <= full_queue_bytes
 
   @pending.sum(waiting => if waiting.has_expired(now) {
     0

@@ -99,10 +99,11 @@ fn answer(
     if next.id != sent_here { send(edit connection, :command(next)) }
   }) catch e {
     match e {
-      Refusal(_) => {
+      Refusal(:unknown_id) => {
         Log.line("buoy {buoy} says that it applied command {applied}, which it was never sent")
         fail Reason.unknown_id
       }
+      Refusal(_) => panic("a pull is only ever refused for its id")
       error.Error(_) => fail Reason.try_later
       listener.EndReason(reason) => fail reason
     }

@@ -12,7 +12,7 @@ pub data Change {
   buoy: Text,
   action: Action,
   at: Moment? = none,
-  room: Size = 0,  // The memory that was left for it. Only `check_room` looks, so it isn't logged.
+  room: Size = 0,  // The memory that was left for it, for `memory.has_room_for`. It isn't logged.
 }
 
 pub Change is Bytes { skip room }
@@ -30,9 +30,6 @@ pub type Action =
 // has the id 0.
 pub const try_the_next: Action = :pull(0, none)
 
-// The other actions only end commands, whose lines have had their room since they were queued.
-pub fn Change.adds_a_value(self) -> Bool { @action is :add(_, _, _) | :amend(_, _) }
-
 // The dropped commands are handed over without a copy, which there may be no memory for.
 pub type Outcome =
   | added(CommandId)
@@ -42,7 +39,8 @@ pub type Outcome =
   | expired
   | amended
 
-// Why a change wasn't made. An operator is told the case's name.
+// Why a change goes against the rules, whatever memory there is. An operator is told the case's
+// name.
 pub type Refusal =
   | too_many_settings
   | out_of_ids
@@ -52,4 +50,3 @@ pub type Refusal =
   | not_pending
   | too_late      // The deadline has already come.
   | cannot_amend  // The command isn't pending, or has been sent with another value.
-  | no_room       // Memory is short, so the change never reached its queue.

@@ -8,7 +8,7 @@ import bytes { Bytes }
 import server/state_machine
 import ./buoy_queue { Queue }
 import ./changes { Action, Change, Outcome, Refusal }
-import ./command { CommandId, Pending, Setting, Value, max_value_size }
+import ./command { CommandId, Pending, Setting, Value }
 import ./endings
 import ./history { History, Line }
 
@@ -18,34 +18,11 @@ pub type Fleet {
   pub readonly histories: Map<Text, History> = Map(),
 }
 
-// About what it takes to double both maps, for each buoy that's in them.
-const doubling_bytes_per_buoy = 256
-
 pub fn new() -> Fleet { Fleet {} }
 
 pub fn Fleet.queue_of(self, buoy: Text) -> Queue { @queues.get(buoy) else Queue.new() }
 
 pub fn Fleet.history_of(self, buoy: Text) -> History { @histories.get(buoy) else History.new() }
-
-// Refuses a change that would take more memory than is left, before it's logged or applied.
-pub fn Fleet.check_room(self, change: Change) fails Refusal {
-  // However full the memory is, a command can be pulled, acknowledged and withdrawn.
-  claim if change.action is :pull(_, _) | :withdraw(_) {
-    if @queue_of(change.buoy).pending.size > 0 { succeeds }
-  }
-
-  // Nothing adds a buoy without room, not even a change that its queue would refuse.
-  claim if succeeds and change.room == 0 { @queues.has(change.buoy) or @histories.has(change.buoy) }
-
-  // A queue from an earlier build gets its history regardless, or it could never be emptied.
-  is_known = @histories.has(change.buoy)
-    or @queues.get(change.buoy) is some(queue) and not queue.pending.is_empty()
-
-  // Any new buoy may be the one that makes the maps double.
-  for_buoy = if is_known { 0 } else { (@queues.size + 1) * doubling_bytes_per_buoy }
-  for_value = if change.adds_a_value() { max_value_size } else { 0 }
-  if for_buoy > change.room - for_value { fail Refusal.no_room }
-}
 
 pub fn Fleet.apply(edit self, change: Change) -> Outcome fails Refusal {
   // No other buoy's queue or history is touched.

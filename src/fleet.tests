@@ -56,26 +56,3 @@ test "changes that an earlier build logged leave no history" {
   expect fleet.queue_of("argo").last_acknowledged == 2
   expect fleet.history_of("argo") == History.new()
 }
-
-fn Fleet.has_room(self, buoy: Text, room: Size) -> Bool {
-  @check_room(Change { buoy, action: :pull(0, second(0)), room }) catch _ { return false }
-  true
-}
-
-test "a new buoy needs more room in a larger fleet, and a known one needs none" {
-  var fleet = new()
-  expect fleet.has_room("new", 1000) and not fleet.has_room("new", 0)
-  for n in 0..1000 {
-    _ = fleet.apply(Change { buoy: "f{n}", action: :pull(0, none), at: second(0) })
-  }
-
-  expect fleet.has_room("new", 1_000_000) and not fleet.has_room("new", 100_000)
-  expect fleet.has_room("f0", 0)
-}
-
-test "a queue from before there were histories needs room for one, unless it has commands" {
-  var fleet = new()
-  _ = fleet.apply(Change { buoy: "argo", action: :add("depth", "500", none) })
-  _ = fleet.apply(Change { buoy: "nemo", action: :pull(0, none) })
-  expect fleet.has_room("argo", 0) and not fleet.has_room("nemo", 0)
-}

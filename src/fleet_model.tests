@@ -131,7 +131,7 @@ test "a queue and its history agree with a model that keeps every command" (step
       :resume(back) => :resume_after(model.id_at(back))
       :wait(seconds) => {
         model.wait(seconds)
-        query = Query { buoy: "argo", subject: :history, at: model.now, max_bytes: 1 << 20 }
+        query = Query { buoy: "argo", subject: :history, at: model.now, byte_limit: 1 << 20 }
         expect lookups.look_up(state, query).view is some(:history(shown))
           and shown.lines == model.lines()
         continue

@@ -7,7 +7,9 @@ import ./command { CommandId, Pending, Setting, Value, max_setting_size }
 const max_lines = 1000
 const max_kept_size = 200
 const max_excerpt_size = max_kept_size + 3
-pub const max_bytes = max_lines * (max_setting_size + max_excerpt_size)
+
+// The most that a history's settings and values can add up to.
+pub const full_history_bytes = max_lines * (max_setting_size + max_excerpt_size)
 
 pub type Ending = done | replaced | withdrawn | expired | dropped
 pub type Reach = unsent | sent | acknowledged
@@ -80,7 +82,7 @@ pub spec fn after_hearing(line: Line, id: CommandId) -> Line {
 
 // The size of the lines' settings and values.
 pub fn History.byte_count(self) -> Int {
-  claim result <= max_bytes
+  claim result <= full_history_bytes
 
   @lines.sum(line => line.setting.size + line.value.size)
 }

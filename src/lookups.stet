@@ -7,14 +7,11 @@ import ./endings
 import ./fleet { Fleet }
 import ./history { History }
 
-// Asks for a copy of a buoy's queue or history as it is at that time, unless it holds more than
-// that many bytes.
-pub data Query { buoy: Text, subject: Subject, at: Moment, max_bytes: Size }
+// Asks for a copy of a buoy's queue or history as it is at that time, unless its settings and
+// values add up to more than the limit.
+pub data Query { buoy: Text, subject: Subject, at: Moment, byte_limit: Size }
 
-pub table Subject | max_bytes: Size {
-  queue           | buoy_queue.max_bytes
-  history         | history.max_bytes
-}
+pub type Subject = queue | history
 
 pub type View = queue(Queue) | history(History)
 
@@ -24,7 +21,7 @@ pub data Finding { view: Frozen<View>?, has_unsaved_expiry: Bool }
 pub fn look_up(state: Fleet, query: Query) -> Finding {
   spec current = state.queue_of(query.buoy)
   claim if query.subject is :queue {
-    if current.byte_count(query.at) > query.max_bytes {
+    if current.byte_count(query.at) > query.byte_limit {
       result.view is none
     } else {
       result.view is some(:queue(copied)) and copied == current.as_of(query.at)
@@ -54,7 +51,7 @@ fn view(state: Fleet, query: Query) -> View? {
 
 fn copy_queue(state: Fleet, query: Query) -> Queue? {
   queue = state.queues.get(query.buoy) else return Queue.new()
-  if queue.byte_count(query.at) <= query.max_bytes { queue.as_of(query.at) } else { none }
+  if queue.byte_count(query.at) <= query.byte_limit { queue.as_of(query.at) } else { none }
 }
 
 fn copy_history(state: Fleet, query: Query) -> History? {
@@ -63,5 +60,5 @@ fn copy_history(state: Fleet, query: Query) -> History? {
     past.record(endings.expired_by(query.at, queue))
   }
 
-  if past.byte_count() <= query.max_bytes { past } else { none }
+  if past.byte_count() <= query.byte_limit { past } else { none }
 }

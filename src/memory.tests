@@ -1,9 +1,32 @@
-// Calls the real main while it's told that memory is short.
+// Tests the check for room, and calls the real main while it's told that memory is short.
 import runtime
 import server/scenarios { main_host, send_sigterm }
 import ./harness { ask, surface, with_server }
+import ./sample_fleets { second }
 
 with scenarios
+
+fn can_pull(state: Fleet, buoy: Text, room: Size) -> Bool {
+  has_room_for(Change { buoy, action: :pull(0, second(0)), room }, state)
+}
+
+test "a new buoy needs more room in a larger fleet, and a known one needs none" {
+  var state = fleet.new()
+  expect can_pull(state, "new", 1000) and not can_pull(state, "new", 0)
+  for n in 0..1000 {
+    _ = state.apply(Change { buoy: "f{n}", action: :pull(0, none), at: second(0) })
+  }
+
+  expect can_pull(state, "new", 1_000_000) and not can_pull(state, "new", 100_000)
+  expect can_pull(state, "f0", 0)
+}
+
+test "a queue from before there were histories needs room for one, unless it has commands" {
+  var state = fleet.new()
+  _ = state.apply(Change { buoy: "argo", action: :add("depth", "500", none) })
+  _ = state.apply(Change { buoy: "nemo", action: :pull(0, none) })
+  expect can_pull(state, "argo", 0) and not can_pull(state, "nemo", 0)
+}
 
 type Few = u32 where it <= 3
 

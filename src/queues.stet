@@ -2,18 +2,19 @@
 import error
 import server/slots
 import server/state_machine
-import ./buoy_queue { max_bytes }
 import ./changes { Action, Change, Outcome, Refusal }
 import ./command { Command, CommandId, Pending, Setting, Value }
 import ./fleet { Fleet }
-import ./history
 import ./lookups { Finding, Query, Subject, View }
-import ./memory { Held, Hold }
+import ./memory { Held }
 import ./turns { Turn, in_turn }
 
 const max_wait_for_copy = 15s
 
-pub shared port Engine = state_machine.Machine<Fleet, Change, Query, Outcome, Refusal, Finding>
+// The engine needs one type for both of its reasons to turn a change down.
+pub type Denial = refused(Refusal) | no_room
+
+pub shared port Engine = state_machine.Machine<Fleet, Change, Query, Outcome, Denial, Finding>
 
 // Loads the queues from the folder, and keeps them there while `serve` runs.
 pub fn run(folder: Path, serve: concurrent fn() fails error.Error) {
@@ -22,11 +23,13 @@ pub fn run(folder: Path, serve: concurrent fn() fails error.Error) {
     folder,
     fleet.new,
     // Without this, the engine would refuse even a pull when memory is short.
-    state_machine.Config<Change> { may_grow: Change.adds_a_value },
-    execute: (state, change) => state.apply(change),
+    state_machine.Config<Change> { may_grow: memory.adds_a_value },
+    execute: (state, change) => state.apply(change) catch refusal { fail Denial.refused(refusal) },
     look_up: (state, query) => lookups.look_up(state, query),
     serve: serve,
-    precheck: (state, change) => state.check_room(change),
+    precheck: (state, change) => {
+      if not memory.has_room_for(change, state) { fail Denial.no_room }
+    },
   )
 }
 
@@ -78,8 +81,7 @@ fn pull_and_send<E>(turn: Turn, pull: Action, send: fn(Command) fails E) -> Deli
 // Returns the commands that were dropped.
 pub fn resume_after(buoy: Str, applied: CommandId) -> Held<List<Pending>> {
   in_turn(buoy, turn => {
-    // They aren't freed until they've been sent, so meanwhile their lines take memory of their own.
-    hold = memory.hold(memory_for(history.max_bytes))
+    hold = memory.hold_for_resume()
     :resumed(dropped) =
       execute(turn, :resume_after(applied)) else panic("resuming gives the dropped commands")
     Held { contents: dropped, hold }
@@ -101,7 +103,8 @@ pub fn amend(buoy: Str, id: CommandId, value: Value) {
   })
 }
 
-// Every change to a queue goes through here.
+// Every change to a queue goes through here. It fails with a Refusal if the rules forbid the
+// change, and with an error if there's no memory for it or it can't be saved.
 fn execute(turn: Turn, action: Action) -> Outcome {
   claim before state_machine.execute<Fleet, Change>(_, change) {
     change.buoy == turn.buoy
@@ -115,8 +118,11 @@ fn execute(turn: Turn, action: Action) -> Outcome {
   }
 
   change = Change { buoy: turn.buoy, action, at: Clock.now(), room: memory.room() }
-  state_machine.execute(Engine, change) catch Refusal(:no_room) {
-    fail error.new(507, "there's no room for the change")
+  state_machine.execute(Engine, change) catch Denial(denial) {
+    match denial {
+      :refused(refusal) => fail refusal
+      :no_room => fail error.new(507, "there's no room for the change")
+    }
   }
 }
 
@@ -128,14 +134,13 @@ pub fn view(buoy: Str, subject: Subject) -> Held<View> {
   now = in_turn(buoy, _ => Clock.now())
 
   // Copies are made one at a time, so that each is counted before the next looks for room.
-  (finding, hold) = slots.run_when_free_by_size(
+  (finding, hold) = slots.run_when_free(
     "copy",
-    max_bytes,
-    max_bytes,
-    max_wait_for_copy,
+    max_slots: () => 1,
+    timeout: max_wait_for_copy,
     () => {
-      (size, set_aside) = room_for_copy(subject)
-      (state_machine.look_up(Engine, Query { buoy, subject, at: now, max_bytes: size }), set_aside)
+      (byte_limit, set_aside) = memory.room_for_copy(subject)
+      (state_machine.look_up(Engine, Query { buoy, subject, at: now, byte_limit }), set_aside)
     },
   ) else fail error.new(503, "other queues are being copied")
 
@@ -152,16 +157,3 @@ pub fn view(buoy: Str, subject: Subject) -> Held<View> {
 }
 
 fn save_expiry(buoy: Str) { _ = in_turn(buoy, turn => execute(turn, :expire)) }
-
-// Returns how many bytes a copy may hold. Unless there's room to keep the largest, it has to be
-// small, and memory is set aside for it.
-fn room_for_copy(subject: Subject) -> (Size, Hold?) {
-  limit = memory.limit() else return (subject.max_bytes, none)
-  if memory.room() >= memory_for(subject.max_bytes) { return (subject.max_bytes, none) }
-
-  size = min(limit / 256, subject.max_bytes)
-  (size, memory.hold(memory_for(size)))
-}
-
-// The most that a thousand commands or lines take, if their settings and values have this size.
-fn memory_for(byte_count: Size) -> Size { byte_count + byte_count / 8 + 120_000 }

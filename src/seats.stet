@@ -58,11 +58,11 @@ pub fn Seating.leave(edit self, buoy: Text, id: Int) {
 }
 
 // Gives the seat up however the connection ends.
-unique type Hold { buoy: Text, id: Int } cleanup Seats.leave(buoy, id)
+unique type Occupant { buoy: Text, id: Int } cleanup Seats.leave(buoy, id)
 
 // Runs a connection's work in one of the buoy's seats. If that's displaced, the socket is closed
 // and the work is canceled.
 pub fn while_seated<E>(buoy: Str, socket: net.ConnId, work: fn() fails E) {
-  hold = Hold { buoy, id: Seats.sit(buoy, socket) }
-  tasks.cancel_on_wake(displaced.derive(hold.id), work)
+  occupant = Occupant { buoy, id: Seats.sit(buoy, socket) }
+  tasks.cancel_on_wake(displaced.derive(occupant.id), work)
 }
