@@ -1,16 +1,15 @@
-// Handles one operator's connection, on which each request is a line of text.
+// Runs one operator's connection, on which each request is a line of text. requests.stet parses
+// those, and replies.stet words the answers.
 import error
 import net
 import tasks
 import server/listener
 import ./access { Access }
 import ./changes { Action, Refusal }
-import ./command { CommandId, Pending, Setting, Value }
-import ./history { Line }
-import ./lookups { Subject, View }
-import ./memory { Held }
+import ./memory
 import ./queues
-import ./utc
+import ./replies { Reply }
+import ./requests { Request }
 
 const max_line_size = 8192
 const max_pause = 10m  // A signed-in operator may be a person at a keyboard, or in a pager.
@@ -21,63 +20,18 @@ pub const options: listener.Options = listener.Options {
   shutdown_timeout: 4s,
 }
 
-data Request { buoy: Text, verb: Verb }
-
-type Verb =
-  | queue(setting: Setting, value: Value, deadline: Moment?)
-  | show(Subject)
-  | resume(applied: CommandId)
-  | withdraw(id: CommandId)
-  | amend(id: CommandId, value: Value)
-
-type Reply = line(Text) | view(Held<View>) | dropped(Held<List<Pending>>)
-
-fn parse_request(line: [u8]) -> Request? {
-  text = try line.utf8()
-  if text.chars.any(char => char.is_unsafe_to_print()) { return none }
-
-  // A list of all the words could take far more memory than the line.
-  (name, after_name) = text.cut(' ')
-  (buoy, after_buoy) = (try after_name).cut(' ')
-  verb: Verb = match (name, after_buoy) {
-    ("queue", some(words)) => try parse_command(words, none)
-    ("queue_until", some(words)) => {
-      (time, after_time) = words.cut(' ')
-      try parse_command(try after_time, try utc.parse(time))
-    }
-    ("list", none) => :show(:queue)
-    ("history", none) => :show(:history)
-    ("resume", some(id)) => :resume(try parse_id(id))
-    ("withdraw", some(id)) => :withdraw(try parse_id(id))
-    ("amend", some(words)) => {
-      (id, value) = words.cut(' ')
-      :amend(try parse_id(id), try Value.of(value else ""))
-    }
-    else => return none
-  }
-
-  Request { buoy, verb }
-}
-
-fn parse_command(words: Str, deadline: Moment?) -> Verb? {
-  (setting, value) = words.cut(' ')
-  :queue(try Setting.of(setting), try Value.of(value else ""), deadline)
-}
-
-fn parse_id(word: Str) -> CommandId? { u32.of(try word.parse_digits(10)) }
-
 pub fn handle_connection(edit connection: listener.Connection, tokens: Access) {
   // Nothing is changed or listed until an operator has signed in on this connection.
   claim before queues.execute(_, _) { last Access.check_operator returned :valid(_) }
   claim before queues.view(_, _) { last Access.check_operator returned :valid(_) }
 
   // A change is the one that the latest whole line asked for, and is for a buoy that has a token.
-  claim before parse_request(line) {
+  claim before requests.parse(line) {
     last listener.Connection.read_line returned whole and whole == line
   }
 
   claim before queues.execute(turn, action) {
-    last parse_request returned some(request) and asks_for(request, turn.buoy, action)
+    last requests.parse returned some(request) and asks_for(request, turn.buoy, action)
   }
 
   claim before queues.execute(turn, _) { last Access.has_buoy(_, turn.buoy) returned true }
@@ -88,33 +42,47 @@ pub fn handle_connection(edit connection: listener.Connection, tokens: Access) {
     after reply_to returned _ { listener.Connection.read_line returned _ }
   }
 
-  connection.mark_idle()
-  first_line = connection.read_line(max_line_size).utf8_lossy()
-  token = first_line.strip_prefix("login ") else return connection.send("error bad_request\n")
-  match tokens.check_operator(connection.socket, token) {
-    :valid(_) => connection.send("ok\n")
-    :invalid => return connection.send("error bad_token\n")
-    :try_later => return connection.send("error try_later\n")
-  }
+  if not answer_login(edit connection, tokens) { return }
 
   connection.idle_timeout = max_pause
   connection.write_timeout = max_pause
-  answer_requests(edit connection, tokens) catch listener.EndReason(reason) {
-    if reason is :closed | :idle | :too_long { wait_for_delivery(connection.socket) }
-    fail reason
-  }
+  var end: listener.EndReason? = none
+  answer_requests(edit connection, tokens) catch listener.EndReason(reason) { end = reason }
 
-  wait_for_delivery(connection.socket)
+  // Unless the connection was broken off or the server is stopping, the operator may still be
+  // reading the last reply.
+  if end is none | some(:closed | :idle | :too_long) { wait_for_delivery(connection.socket) }
+  if end is some(reason) { fail reason }
 }
 
+// Reads and answers the first line, and returns whether it had an operator's token.
+fn answer_login(edit connection: listener.Connection, tokens: Access) -> Bool {
+  connection.mark_idle()
+  token = requests.parse_login(connection.read_line(max_line_size))
+  refusal = match token.map(given => tokens.check_operator(connection.socket, given)) {
+    some(:valid(_)) => {
+      // This reply alone isn't flushed, so if a request came with the login, both are answered in
+      // one write. Otherwise a script that has already hung up would be reset a line sooner.
+      replies.ok().each_line(line => connection.send(line))
+      return true
+    }
+    some(:invalid) => "bad_token"
+    some(:try_later) => "try_later"
+    none => "bad_request"
+  }
+
+  send_and_flush(edit connection, replies.failed(refusal))
+  false
+}
+
+// This only returns after a bad line. That closes the connection, since the client may be speaking
+// some other protocol.
 fn answer_requests(edit connection: listener.Connection, tokens: Access) {
   loop {
     connection.mark_idle()
-
-    // A bad line closes the connection, since the client may be speaking some other protocol.
-    request = parse_request(connection.read_line(max_line_size))
-      else return send_line(edit connection, "error bad_request\n")
-    send_reply(edit connection, reply_to(request, tokens))
+    request = requests.parse(connection.read_line(max_line_size))
+      else return send_and_flush(edit connection, replies.failed("bad_request"))
+    send_and_flush(edit connection, reply_to(request, tokens))
   }
 }
 
@@ -182,13 +150,13 @@ fn reply_to(request: Request, tokens: Access) -> Reply {
   claim if result == :line("error try_later\n") { has_changed_nothing() }
 
   // A command for a mistyped name would wait forever.
-  if not tokens.has_buoy(request.buoy) { return :line("error unknown_buoy\n") }
+  if not tokens.has_buoy(request.buoy) { return replies.failed("unknown_buoy") }
 
   carry_out(request) catch e {
     match e {
-      Refusal(refusal) => :line("error {refusal.name}\n")
+      Refusal(refusal) => replies.failed(refusal.name)
       error.Error(failure) => {
-        :line(if failure.had_no_effect() { "error try_later\n" } else { "error outcome_unknown\n" })
+        replies.failed(if failure.had_no_effect() { "try_later" } else { "outcome_unknown" })
       }
     }
   }
@@ -204,67 +172,34 @@ fn carry_out(request: Request) -> Reply {
 
   match request.verb {
     :queue(setting, value, deadline) =>
-      :line("ok {queues.add(request.buoy, setting, value, deadline)}\n")
+      replies.queued(queues.add(request.buoy, setting, value, deadline))
     :show(subject) => :view(queues.view(request.buoy, subject))
     :resume(applied) => :dropped(queues.resume_after(request.buoy, applied))
-    :withdraw(id) =>
-      :line(if queues.withdraw(request.buoy, id) { "ok sent\n" } else { "ok unsent\n" })
+    :withdraw(id) => replies.withdrawn(queues.withdraw(request.buoy, id))
     :amend(id, value) => {
       queues.amend(request.buoy, id, value)
-      :line("ok\n")
+      replies.ok()
     }
   }
 }
 
-// A reply can take 4 MB, so it's sent a line at a time. If there were no memory to build it whole,
-// the operator would never learn which commands were dropped.
-fn send_reply(edit connection: listener.Connection, reply: Reply) {
-  match reply {
-    :line(text) => send_line(edit connection, text)
-    :view(Held { contents: :queue(queue), .. }) => {
-      send_line(
-        edit connection,
-        "ok {queue.pending.size} pending, last acknowledged {queue.last_acknowledged}\n",
-      )
-      for waiting in queue.pending {
-        status = if queue.was_sent(waiting.id) { "sent" } else { "waiting" }
-        send_line(edit connection, line_for(waiting, status))
-      }
-    }
-    :view(Held { contents: :history(past), .. }) => {
-      heard = past.last_heard.map(utc.format) else "unknown"
-      send_line(edit connection, "ok {past.lines.size} ended, last heard {heard}\n")
-      for ended in past.lines { send_line(edit connection, history_line_for(ended)) }
-    }
-    :dropped(Held { contents: commands, .. }) => {
-      send_line(edit connection, "ok {commands.size} dropped\n")
-      for dropped in commands { send_line(edit connection, line_for(dropped, "dropped")) }
-    }
-  }
-}
-
-// Output that's held back would take up to 64 KB, and the next request may have to wait for the
-// disk.
-fn send_line(edit connection: listener.Connection, line: Str) {
-  connection.send(line)
-  connection.flush()
-}
-
-fn line_for(listed: Pending, status: Str) -> Text {
-  suffix = if listed.deadline is some(due) { "/{utc.format(due)}" } else { "" }
-  "{listed.id} {status}{suffix} {listed.setting} {listed.value}\n"
-}
-
-fn history_line_for(ended: Line) -> Text {
-  outcome = "{utc.format(ended.at)} {ended.ending.name} {ended.reach.name}"
-  "{ended.id} {outcome} {ended.setting} {ended.value}\n"
+// Flushes after each line. While more requests are waiting, `connection.send` would hold back up to
+// 64 KB. A connection's share of memory has no room for that, and the reply would be late if the
+// next request had to wait for the disk.
+fn send_and_flush(edit connection: listener.Connection, reply: Reply) {
+  reply.each_line(line => {
+    connection.send(line)
+    connection.flush()
+  })
 }
 
 // The listener calls this whenever a connection ends, unless handle_connection returned normally.
 pub fn send_goodbye(socket: net.Conn, reason: listener.EndReason) {
-  match reason {
-    :full | :draining => _ = Net.write(socket, "error try_later\n")
-    :too_long => _ = Net.write(socket, "error bad_request\n")
-    :idle | :stopped(_) | :closed | :aborted => {}
+  word = match reason {
+    :full | :draining => "try_later"
+    :too_long => "bad_request"
+    :idle | :stopped(_) | :closed | :aborted => return
   }
+
+  replies.failed(word).each_line(line => { _ = Net.write(socket, line) })
 }
