@@ -7,10 +7,6 @@
 //   limit, for one that `adds_a_value`.
 // - A `list` or a `history` has to fit in what `room_for_copy` allows.
 // - A `resume` needs `hold_for_resume` to succeed.
-//
-// The engine calls some of this, and a panic there would end the server.
-must only panic explicitly
-
 import error
 import runtime
 import ./buoy_queue { full_queue_bytes }
@@ -59,6 +55,8 @@ pub fn adds_a_value(change: Change) -> Bool { change.action is :add(_, _, _) | :
 
 // Whether a change fits in the memory that was left for it. This is asked before it's logged.
 pub fn has_room_for(change: Change, state: Fleet) -> Bool {
+  claim never panics  // The engine calls this, so a panic would end the server.
+
   // However full the memory is, a command can be pulled, acknowledged and withdrawn.
   claim if change.action is :pull(_, _) | :withdraw(_) {
     if state.queue_of(change.buoy).pending.size > 0 { result }
