@@ -66,17 +66,9 @@ pub fn Queue.add(edit self, setting: Setting, value: Value, deadline: Moment? = 
       and (old @pending.size < max_pending or (old @pending).any(each => each.setting == setting)))
   claim if fails { self == old self }
   claim if succeeds { result == @last_queued and result == old @last_queued + 1 }
-  claim if succeeds {
-    @pending.last() == Pending { id: result, setting, value, deadline }
-  }
-
   claim @last_sent == old @last_sent and @last_acknowledged == old @last_acknowledged
 
-  // Only the commands for other settings stay, and they all do.
-  claim if succeeds {
-    every waiting in old @pending { @pending.has(waiting) == (waiting.setting != setting) }
-  }
-
+  // Just the commands for other settings stay, in their order, and the new one comes last.
   claim if succeeds {
     @pending
       == (old @pending).filter(each => each.setting != setting)
@@ -131,19 +123,11 @@ pub fn Queue.resume_after(edit self, applied: CommandId) -> List<Pending> fails 
   claim succeeds == (old @last_sent < applied <= old @last_queued + 1_000_000)
   claim if fails { self == old self }
   claim if succeeds { @last_acknowledged == applied }
-  claim if succeeds {
-    every waiting in old @pending {
-      if waiting.id > applied { @pending.has(waiting) } else { result.has(waiting) }
-    }
-  }
 
-  // What's reported as dropped was pending, and is no longer.
+  // The commands up to that id are returned and the others stay, each in their order.
   claim if succeeds {
     result == (old @pending).filter(waiting => waiting.id <= applied)
-  }
-
-  claim if succeeds {
-    every dropped in result { not @pending.has(dropped) }
+      and @pending == (old @pending).filter(waiting => waiting.id > applied)
   }
 
   // The next id is the lowest that neither this queue nor the buoy has used.

@@ -111,6 +111,7 @@ fn act_and_record(edit queue: Queue, edit past: History, action: Action, now: Mo
 }
 
 fn act(edit queue: Queue, action: Action) -> Outcome fails Refusal {
+  // `Fleet.apply` claims this too. It's repeated here as a step that the prover needs.
   claim if succeeds { has_taken_effect(action, result, old queue, queue) }
 
   match action {

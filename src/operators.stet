@@ -163,6 +163,7 @@ fn reply_to(request: Request, tokens: Access) -> Reply {
 }
 
 fn carry_out(request: Request) -> Reply {
+  // `reply_to` claims that only a saved change is confirmed. These add that one always is.
   claim if succeeds and request.verb is :queue(_, _, _) {
     last queues.execute returned :added(id) and result == :line("ok {id}\n")
   }
