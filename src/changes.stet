@@ -20,6 +20,7 @@ pub Change is Bytes { skip room }
 pub type Action =
   | add(setting: Setting, value: Value, deadline: Moment?)
   // Acknowledges an id, and hands out the next command. `heard` is when the buoy gave that id.
+  // It's none in `try_the_next`, and in a log from before there were histories.
   | pull(applied: CommandId, heard: Moment?)
   | resume_after(applied: CommandId)
   | withdraw(id: CommandId)

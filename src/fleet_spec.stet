@@ -6,7 +6,7 @@ spec fn refusal_for(change: Change, queue: Queue) -> Refusal? {
   match change.action {
     :add(_, _, some(deadline)) if change.at is some(now) and deadline <= now => :too_late
     :add(_, _, _) if queue.last_queued == u32.max_value() => :out_of_ids
-    :add(setting, _, _) if not has_room_for(setting, queue) => :too_many_settings
+    :add(setting, _, _) if not has_a_place_for(setting, queue) => :too_many_settings
     :pull(applied, _) if applied > queue.last_sent => :unknown_id
     :resume_after(applied) if applied <= queue.last_sent => :not_ahead
     :resume_after(applied) if applied > queue.last_queued + 1_000_000 => :too_far
@@ -16,7 +16,7 @@ spec fn refusal_for(change: Change, queue: Queue) -> Refusal? {
   }
 }
 
-spec fn has_room_for(setting: Setting, queue: Queue) -> Bool {
+spec fn has_a_place_for(setting: Setting, queue: Queue) -> Bool {
   queue.pending.size < 1000 or queue.pending.any(waiting => waiting.setting == setting)
 }
 

@@ -29,12 +29,10 @@ pub fn look_up(state: Fleet, query: Query) -> Finding {
   }
 
   // A history is shown with the lines that the next change will record for what has expired.
+  spec recorded = state.history_of(query.buoy)
   claim if result.view is some(:history(shown)) {
-    shown.lines
-        == (state.history_of(query.buoy).lines + endings.expired_by(query.at, current)).last_items(
-          1000
-        )
-      and shown.last_heard == state.history_of(query.buoy).last_heard
+    shown.lines == (recorded.lines + endings.expired_by(query.at, current)).last_items(1000)
+      and shown.last_heard == recorded.last_heard
   }
 
   has_unsaved_expiry = state.queues.get(query.buoy) is some(queue)
